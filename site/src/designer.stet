@@ -20,8 +20,11 @@ pub data Recipe {
 // The player gets a moment to look before the first press, and to breathe between presses.
 const earliest_start = 150
 const latest_start = 300
-const shortest_gap = 45
-const longest_gap = 130
+const shortest_gap = 55
+const longest_gap = 150
+
+// Many seeds have to come in quicker succession, or there's no liquid left for the last.
+const longest_run = 640
 
 const drafts_tried = 20
 const solutions_tried = 8
@@ -62,7 +65,7 @@ fn random_presses(count: Size, edit rng: Rng) -> List<Int> {
   var presses = List<Int>(), tick = rng.between(earliest_start, latest_start)
   for _ in 0..count {
     presses.push(tick)
-    tick += rng.between(shortest_gap, longest_gap)
+    tick += rng.between(shortest_gap, (longest_run / count).clamp(shortest_gap, longest_gap))
   }
 
   presses
@@ -83,8 +86,9 @@ data Spot { cell: Cell, crystal: Size, worth: F64 }
 
 fn fleck_cells(setup: Setup, solution: [Int], recipe: Recipe, edit rng: Rng) -> List<Cell> {
   slab = play(setup, solution).flask
-  careful = slabs_with_errors(setup, solution, recipe.slack, 8, edit rng)
-  careless = slabs_with_errors(setup, solution, 3 * recipe.slack + 15, 6, edit rng)
+  careful = near_misses(solution, recipe.slack).map(presses => play(setup, presses).flask)
+  careless =
+    List.filled_by(6, _ => play(setup, fumbled(solution, 3 * recipe.slack + 15, edit rng)).flask)
   var spots = List<Spot>()
   for cell in 0..lattice.cell_count by 5 {
     crystal = slab.owner(cell) else continue
@@ -97,22 +101,25 @@ fn fleck_cells(setup: Setup, solution: [Int], recipe: Recipe, edit rng: Rng) -> 
   share_out(spots, slab.crystals.size, recipe.flecks_per_seed)
 }
 
-// The slabs of players who miss each press by `error` ticks. The first is always early, the second
-// always late, and the others are some of each.
-fn slabs_with_errors(
-  setup: Setup,
-  solution: [Int],
-  error: Int,
-  count: Size,
-  edit rng: Rng,
-) -> List<Flask> {
-  List.filled_by(count, player => {
-    lateness = if player < 2 { F64(player) } else { 0.5 }
-    play(
-      setup,
-      solution.map(tick => tick + (if rng.chance(lateness) { error } else { -error })),
-    ).flask
-  })
+// The ways to be early or late that have to be forgiven: with any one press, with them all, or with
+// each in turn.
+fn near_misses(solution: [Int], slack: Int) -> List<List<Int>> {
+  var misses = List<List<Int>>()
+  count = solution.size
+  for error in [-slack, slack] {
+    for missed in 0..count {
+      misses.push(List.filled_by(count, i => solution[i] + (if i == missed { error } else { 0 })))
+    }
+
+    misses.push(solution.map(tick => tick + error))
+    misses.push(List.filled_by(count, i => solution[i] + (if i % 2 == 0 { error } else { -error })))
+  }
+
+  misses
+}
+
+fn fumbled(solution: [Int], error: Int, edit rng: Rng) -> List<Int> {
+  solution.map(tick => tick + (if rng.chance(0.5) { error } else { -error }))
 }
 
 fn count_different(others: [Flask], slab: Flask, cell: Cell) -> Int {

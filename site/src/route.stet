@@ -24,14 +24,16 @@ pub fn Route.point_at(self, tick: Int) -> Point { @points[tick.floor_mod(@lap())
 data Arm { length: F64, turns: Int, phase: F64 }
 
 // How many times each of the three arms turns in a lap.
-const gearings = [(2, -1, 3), (-2, 1, 4), (3, -1, 2), (-3, 1, -2), (-2, 3, 1), (2, -3, -1)]
+const gearings = [
+  (1, -2, 3), (-1, 2, 4), (1, 3, -2), (-1, -3, 2), (1, -3, 2), (-1, 3, -2), (2, -1, 3), (-2, 1, -3),
+]
 
 // A looping route, along which the dropper averages `speed` cells a second.
 pub fn Route.wandering(edit rng: Rng, speed: F64) -> Route {
   (first, second, third) = gearings[rng.below(gearings.size)]
   arms = [
     Arm { length: 1.0, turns: first, phase: tau * rng.float() },
-    Arm { length: 0.5 + 0.3 * rng.float(), turns: second, phase: tau * rng.float() },
+    Arm { length: 0.6 + 0.3 * rng.float(), turns: second, phase: tau * rng.float() },
     Arm { length: 0.1 + 0.15 * rng.float(), turns: third, phase: tau * rng.float() },
   ]
 
