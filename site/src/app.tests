@@ -1,11 +1,12 @@
-import test_tabs { open_tab, role }
-import ./rules/lattice
-import ./rules/level { Level }
+import test_tabs { open_tab, role, wait }
 
-test "a ruby is painted red where it landed" with test_tabs {
-  puzzle = Level.lesson(9).puzzle()
-  origin = lattice.center(puzzle.setup.route.cell_at(puzzle.solution[4]))
-  color =
-    open_tab("/").color_at(role(:img, "Slab 9"), 380.0 + origin.x * 5.76, 395.0 + origin.y * 5.76)
-  expect color.r > color.g + 50 and color.r > color.b + 50
+with test_tabs
+
+test "a click on the flask drops a seed" {
+  tab = open_tab("/?flask=9")
+  tab.set_frame_rate(5)
+  expect tab.texts(role(:status)) == ["0 of 15 caught"]
+  tab.click(role(:img, "The flask"))
+  wait(30s)
+  expect tab.texts(role(:status)) == ["3 of 15 caught"]
 }

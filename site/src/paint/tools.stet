@@ -7,7 +7,7 @@ import ../rules/seed { Mineral, Seed }
 pub type Pen = CanvasRenderingContext2D
 
 // From the middle of a canvas to its edge, which leaves room for the glass and the dropper.
-pub const half_width = 66.0
+pub const half_width = 67.0
 
 // Wipes a square canvas, and gives a pen whose origin is in its middle.
 pub fn fresh_pen(canvas: HTMLCanvasElement) -> Pen? {

@@ -1,0 +1,45 @@
+// A level as it's being played. This turns real time into a round's ticks.
+import ./level { Level }
+import ./puzzle { Puzzle, count_caught }
+import ./round { Round }
+import ./route { ticks_per_second }
+
+// Once the seeds are gone there's nothing to do but watch, so time runs faster.
+const hurry = 2.5
+
+pub type Session {
+  pub readonly level: Level,
+  pub readonly puzzle: Puzzle,
+  pub readonly round: Round,
+  // How far it is to the round's next tick, from 0 to 1.
+  pub readonly fraction: F64 = 0.0,
+}
+  // The player has the very dropper and seeds that the flecks were placed for.
+  claim @round.setup == @puzzle.setup
+
+pub fn Session.new(level: Level) -> Session {
+  puzzle = level.puzzle()
+  Session { level, round: Round(puzzle.setup), puzzle }
+}
+
+pub fn Session.restart(edit self) {
+  @round = Round(@puzzle.setup)
+  @fraction = 0.0
+}
+
+pub fn Session.press(edit self) { @round.press() }
+
+pub fn Session.advance(edit self, seconds: F64) {
+  is_waiting = @round.next_seed() is none and not @round.is_over()
+  @fraction += seconds * F64(ticks_per_second) * (if is_waiting { hurry } else { 1.0 })
+  while @fraction >= 1.0 {
+    @fraction -= 1.0
+    @round.tick()
+  }
+}
+
+// The time on the dropper's clock, and on the flask's.
+pub fn Session.dropper_time(self) -> F64 { F64(@round.clock) + @fraction }
+pub fn Session.flask_time(self) -> F64 { F64(@round.flask.now) + @fraction }
+
+pub fn Session.caught(self) -> Int { count_caught(@puzzle.flecks, @round.flask) }

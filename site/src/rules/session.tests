@@ -1,0 +1,29 @@
+test "a second is sixty ticks, at any frame rate" {
+  frames = each(4, 32, 128)
+  var session = Session(:lesson(1))
+  for _ in 0..frames { session.advance(1.0 / F64(frames)) }
+  expect session.round.clock == 60
+}
+
+test "time runs faster from the last seed until the flask is solid" {
+  var session = Session(:lesson(1))
+  session.press()
+  session.advance(1.0)
+  expect session.round.clock == 60
+  session.press()
+  session.advance(1.0)
+  expect session.round.clock == 210
+  session.advance(30.0)
+  expect session.round.is_over()
+  ended = session.round.clock
+  session.advance(1.0)
+  expect session.round.clock == ended + 60
+}
+
+test "starting over gives the same flask, untouched" {
+  var session = Session(:lesson(2))
+  session.press()
+  session.advance(1.01)
+  session.restart()
+  expect session.round == Session(:lesson(2)).round and session.fraction == 0.0
+}

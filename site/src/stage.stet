@@ -1,0 +1,36 @@
+// The canvas that the game is played on.
+import browser
+import ./game
+import ./paint/scene { paint_scene }
+import ./paint/tools { fresh_pen }
+
+// More pixels than this cost frames, and can't be told apart.
+const most_pixels = 1600
+
+fn animate(canvas: HTMLCanvasElement) {
+  loop {
+    now = await Window.next_frame()
+    game.catch_up(now)
+    match_screen(canvas)
+    pen = fresh_pen(canvas) else return
+    paint_scene(pen, game.session, now / 1000.0)
+  }
+}
+
+fn match_screen(canvas: HTMLCanvasElement) {
+  pixels = (F64(canvas.client_width) * window.device_pixel_ratio).to_int_clamped(1, most_pixels)
+  if canvas.width != pixels or canvas.height != pixels {
+    canvas.width = pixels
+    canvas.height = pixels
+  }
+}
+
+pub view Stage() {
+  <canvas
+    class="stage"
+    role="img"
+    aria-label="The flask"
+    on.pointerdown={if event.button == 0 { game.press(event.time_stamp) }}
+    on.mount={await animate(element)}
+  ></canvas>
+}
