@@ -1,5 +1,55 @@
 @import "stet/look";
 
-@palette { color: #7fb4ff }
+@palette { color: #5b8fd9; buttons: ink }
 
-.stage { display: block; width: 720px; aspect-ratio: 1; }
+:root {
+  --night: #080d1a;
+  --soft: #a9b6cf;
+  --line: rgb(170 195 240 / 0.18);
+  --gold: #f1cf8b;
+  --alarm: #ff9b94;
+  --font-heading: "Iowan Old Style", "Palatino Linotype", Palatino, Georgia, serif;
+  --radius: 12px;
+  --masthead: 3.75rem;
+}
+
+html, body { background: var(--night); }
+
+.page {
+  min-height: 100dvh;
+  background: radial-gradient(70rem 45rem at 38% 24rem, #14203c, var(--night) 75%) no-repeat;
+  outline: none;
+}
+
+.masthead {
+  display: flex;
+  align-items: center;
+  justify-content: space-between;
+  gap: 0.5rem;
+  max-width: 84rem;
+  height: var(--masthead);
+  margin: 0 auto;
+  padding: 0 1.5rem;
+}
+
+.masthead h1 { margin: 0; font-size: 1.3rem; font-weight: 400; white-space: nowrap; }
+
+/* The flask is as large as the window allows, with the panel beside it. */
+.bench {
+  display: grid;
+  grid-template-columns: minmax(0, max(100dvh - var(--masthead) - 1rem, 18rem)) 21.5rem;
+  align-items: center;
+  justify-content: center;
+  gap: clamp(1rem, 4vw, 4rem);
+  padding: 0 1.5rem 1rem;
+}
+
+.eyebrow {
+  margin: 0;
+  color: var(--gold);
+  font: 500 0.72rem/1.5 var(--font-sans);
+  letter-spacing: 0.14em;
+  text-transform: uppercase;
+}
+
+.primary.main { height: 3.4rem; font-size: 1.1rem; }

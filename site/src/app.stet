@@ -1,9 +1,20 @@
+// Seeds in the Flask. The rules are in rules/, the drawing is in paint/, and the state is in
+// game.stet.
 import ./game
+import ./panel { Panel, press_by_key }
 import ./stage { Stage }
 
 view Page() {
-  <main class="dark">
-    <Stage/>
-    <p role="status">"{game.session.caught()} of {game.session.puzzle.flecks.size} caught"</p>
-  </main>
+  <div
+    class="page dark"
+    on.keydown={if event.key == " " and event.target_is_self { press_by_key(event) }}
+  >
+    <header class="masthead"><h1>"Seeds in the Flask"</h1></header>
+    <main>
+      <div class="bench">
+        <Stage/>
+        <Panel/>
+      </div>
+    </main>
+  </div>
 }

@@ -9,6 +9,10 @@ const longest_frame_ms = 250.0
 live chosen_level = Level.from_slug(router.query("flask") else "") else Level.lesson(1)
 
 pub var session = Session(@chosen_level)
+pub var is_paused = false
+
+pub live next_seed = @session.round.next_seed()
+pub live is_over = @session.round.is_over()
 
 // The moment that the session has been brought up to, on the clock of frames and events.
 var caught_up_to: F64? = none
@@ -16,17 +20,43 @@ var caught_up_to: F64? = none
 task follow_address {
   restart on @chosen_level
 
-  if @chosen_level != @session.level { @session = Session(@chosen_level) }
+  if @chosen_level != @session.level {
+    @session = Session(@chosen_level)
+    begin()
+  }
 }
+
+// Someone who comes back to the tab shouldn't find the dropper already moving.
+task pause_when_hidden {
+  loop {
+    await Window.wait_for(["visibilitychange"])
+    if not Window.is_visible() { pause() }
+  }
+}
+
+fn begin() {
+  @is_paused = false
+  @caught_up_to = none
+}
+
+pub fn restart() {
+  @session.restart()
+  begin()
+}
+
+pub fn pause() { @is_paused = not @is_over }
+
+pub fn resume() { @is_paused = false }
 
 pub fn catch_up(now: F64) {
   last = @caught_up_to else now
   @caught_up_to = max(now, last)
+  if @is_paused { return }
   @session.advance((now - last).clamp(0.0, longest_frame_ms) / 1000.0)
 }
 
 // A press counts from when it was made, so a slow screen doesn't make it late or early.
 pub fn press(time_stamp: F64) {
   catch_up(time_stamp)
-  @session.press()
+  if @is_paused { resume() } else { @session.press() }
 }

@@ -26,11 +26,14 @@ fn match_screen(canvas: HTMLCanvasElement) {
 }
 
 pub view Stage() {
-  <canvas
-    class="stage"
-    role="img"
-    aria-label="The flask"
-    on.pointerdown={if event.button == 0 { game.press(event.time_stamp) }}
-    on.mount={await animate(element)}
-  ></canvas>
+  <div class="stage">
+    <canvas
+      class.armed={game.next_seed is not none}
+      role="img"
+      aria-label="The flask"
+      on.pointerdown={if event.button == 0 { game.press(event.time_stamp) }}
+      on.mount={await animate(element)}
+    ></canvas>
+    if game.is_paused { <p class="banner">"Paused"</p> }
+  </div>
 }

@@ -32,10 +32,15 @@ table dye(mineral: Mineral) -> Dye {
   :amethyst => Dye { hue: 272.0, saturation: 68.0, lean: 0.45, lift: 7.0 }
 }
 
-// A mineral's color, with a lightness from 0 to 100.
-pub fn tint(mineral: Mineral, lightness: F64, opacity: F64 = 1.0) -> Text {
+// A mineral's hue, saturation and lightness, in a shade from 0 for black to 100 for white.
+pub fn hsl(mineral: Mineral, shade: F64) -> (F64, F64, F64) {
   Dye { hue, saturation, lean, lift } = dye(mineral)
-  "hsl({hue + (lightness - 50.0) * lean} {saturation}% {lightness + lift}% / {opacity})"
+  (hue + (shade - 50.0) * lean, saturation, shade + lift)
+}
+
+pub fn tint(mineral: Mineral, shade: F64, opacity: F64 = 1.0) -> Text {
+  (hue, saturation, lightness) = hsl(mineral, shade)
+  "hsl({hue} {saturation}% {lightness}% / {opacity})"
 }
 
 pub fn white(opacity: F64) -> Text { "rgb(255 255 255 / {opacity})" }

@@ -40,8 +40,20 @@ fn trace_loop(flask: Flask, time: F64, start: Cell, edit traced: Set<Cell>) -> L
       side = turned(side, 1)
     }
 
-    if cell == start and side == 0 { return points }
+    if cell == start and side == 0 { return without_straight_runs(points) }
   }
+}
+
+// Most of an outline is flat faces, which are far quicker to paint as one line each.
+fn without_straight_runs(points: [Point]) -> List<Point> {
+  var kept = List<Point>()
+  for i, point in points {
+    from = kept.last() else points[points.size - 1]
+    (before, after) = (point - from, points[(i + 1) % points.size] - point)
+    if (before.x * after.y - before.y * after.x).abs() > 0.000001 { kept.push(point) }
+  }
+
+  kept
 }
 
 // How far the crystal has got from a cell's center toward the next one's, from 0 to 1.

@@ -1,0 +1,56 @@
+import test_tabs { BrowserTab, TestColor, css, open_blank_tab, role, wait }
+import ./paint/tools { half_width }
+import ./rules/level { Level }
+import ./rules/point { Point }
+import ./rules/seed { Mineral }
+
+pub fn the_flask() -> Text { role(:img, "The flask") }
+
+// A small window and few frames keep the tests quick, since every frame is really painted.
+pub fn open_page(address: Str) -> BrowserTab {
+  tab = open_blank_tab()
+  tab.resize(1000, 560)
+  tab.set_frame_rate(4)
+  tab.visit(address)
+  tab
+}
+
+// Presses Space at each of these ticks, counting from now.
+pub fn press_at(tab: BrowserTab, ticks: [Int]) {
+  var elapsed_ms = 0
+  for tick in ticks {
+    due_ms = (tick * 1000 + 500) / 60
+    wait(Duration.from_ms(due_ms - elapsed_ms))
+    elapsed_ms = due_ms
+    tab.press("space")
+  }
+}
+
+// Long enough for any flask to turn solid once its seeds are gone.
+pub fn wait_until_solid() { wait(14s) }
+
+pub fn solve(tab: BrowserTab, level: Level) {
+  press_at(tab, level.puzzle().solution)
+  wait_until_solid()
+}
+
+pub fn seed_states(tab: BrowserTab) -> List<Text> { tab.texts(css(".seeds li")) }
+
+pub fn score(tab: BrowserTab) -> Text { tab.texts(css(".flecks p")).join("") }
+
+pub fn color_at(tab: BrowserTab, canvas: Str, point: Point) -> TestColor {
+  scale = tab.bounding_box(canvas).width / (2.0 * half_width)
+  tab.color_at(canvas, (point.x + half_width) * scale, (point.y + half_width) * scale)
+}
+
+// The mineral that a person would take a color for, or none for the dark liquid.
+pub fn mineral_of(color: TestColor) -> Mineral? {
+  TestColor { r, g, b, .. } = color
+  if max(r, max(g, b)) < 100 and b > g > r { return none }
+  if g > r and g > b { return :emerald }
+  if b > r {
+    return if g > r { :sapphire } else { :amethyst }
+  }
+
+  if g > b + 25 { :citrine } else { :ruby }
+}

@@ -1,0 +1,61 @@
+.panel { display: grid; gap: 1.5rem; align-content: center; }
+
+h2 { margin: 0.15rem 0 0.4rem; font: 400 2.4rem/1.1 var(--font-heading); }
+.advice { margin: 0; color: var(--soft); font-size: 1rem; }
+
+.seeds ol { display: flex; gap: 0.35rem; margin: 0.5rem 0 0; padding: 0; list-style: none; }
+
+.seeds li {
+  position: relative;
+  flex: 0 1 3.25rem;
+  aspect-ratio: 1;
+  margin: 0;
+  padding: 0.3rem;
+  border: 1px solid var(--line);
+  border-radius: 0.7rem;
+  transition: opacity 0.3s, border-color 0.3s, background-color 0.3s;
+}
+
+.seeds :global(svg), .pips :global(svg) { display: block; width: 100%; height: 100%; }
+.seeds .seed-next { border-color: var(--gold); background: rgb(255 255 255 / 0.08); }
+.seeds .seed-dropped { border-color: transparent; opacity: 0.35; }
+.seeds .seed-wasted { border-color: transparent; }
+
+.flecks p { margin: 0; color: var(--soft); }
+.flecks b { color: var(--foreground); font: 400 2rem/1.2 var(--font-heading); }
+.lost { color: var(--alarm); }
+
+.pips { display: flex; margin-top: 0.35rem; }
+.pips span { position: relative; flex: 0 1 1.7rem; min-width: 0; height: 1.7rem; }
+.pips :global(svg) { transition: opacity 0.3s, scale 0.3s; }
+.fleck-afloat :global(svg) { opacity: 0.5; scale: 0.7; }
+.fleck-lost :global(svg), .seed-wasted :global(svg) { opacity: 0.3; }
+
+.fleck-lost::after, .seed-wasted::after {
+  content: "×";
+  position: absolute;
+  inset: 0;
+  display: grid;
+  place-content: center;
+  color: var(--alarm);
+  font-size: 1.4rem;
+}
+
+.actions { display: grid; gap: 0.6rem; }
+
+#drop { touch-action: manipulation; user-select: none; }
+#drop :global(svg) { width: 2rem; height: 2rem; padding: 0.2rem; border-radius: 50%; background: var(--night); }
+
+.controls { display: grid; grid-auto-columns: 1fr; grid-auto-flow: column; gap: 0.25rem; }
+
+.controls button {
+  flex-direction: column;
+  gap: 0.3rem;
+  height: auto;
+  padding: 0.55rem 0;
+  color: var(--soft);
+  font-size: 0.8rem;
+  font-weight: 400;
+}
+
+.controls button[aria-pressed="true"] { color: var(--gold); }

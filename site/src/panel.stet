@@ -1,0 +1,122 @@
+// What's beside the flask: the level, the seeds to come, the score and the controls.
+import icons { Icon }
+import ./game
+import ./gem { Gem }
+import ./rules/seed { Mineral, Seed }
+
+pub view Panel() {
+  live level = game.session.level
+
+  <section class="panel">
+    <hgroup>
+      <p class="eyebrow">{@level.series()}</p>
+      <h2>{@level.title()}</h2>
+      <p class="advice">{@level.advice()}</p>
+    </hgroup>
+    <Seeds/>
+    <Flecks/>
+    <div class="actions">
+      <DropButton/>
+      <Controls/>
+    </div>
+  </section>
+}
+
+type SeedState = waiting | next | dropped | wasted
+
+fn state_of(index: Int) -> SeedState {
+  drops = game.session.round.drops
+  if drops.get(index) is some(drop) {
+    return if drop.is_wasted { :wasted } else { :dropped }
+  }
+
+  if index == drops.size and not game.is_over { :next } else { :waiting }
+}
+
+view Seeds() {
+  live seeds = game.session.puzzle.setup.seeds
+
+  <div class="seeds">
+    <h3 class="eyebrow">"Seeds, in order"</h3>
+    <ol>
+      for i, seed in @seeds key i {
+        state = state_of(i)
+        <li class="seed-{state.name}">
+          <Gem seed={seed}/>
+          <span class="sr-only">"{seed.mineral.title}, {state.name}"</span>
+        </li>
+      }
+    </ol>
+  </div>
+}
+
+// The fate of each fleck, grouped by mineral.
+live fates = game.session.puzzle.flecks
+  .sorted_by(fleck => Int(fleck.mineral))
+  .map(fleck => (fleck.mineral, fleck.fate_in(game.session.round.flask)))
+
+view Flecks() {
+  live lost = @fates.count(((_, fate)) => fate == :lost)
+
+  <div class="flecks">
+    <h3 class="eyebrow">"Flecks"</h3>
+    <p role="status">
+      <b>"{game.session.caught()}"</b>
+      " of {@fates.size} caught"
+      if @lost > 0 { <span class="lost">", {@lost} lost"</span> }
+    </p>
+    <div class="pips" aria-hidden="true">
+      for i, (mineral, fate) in @fates key i {
+        <span class="fleck-{fate.name}"><Gem seed={Seed { mineral, facing: 5 }}/></span>
+      }
+    </div>
+  </div>
+}
+
+// A seed drops as the button goes down, since timing is the whole game. A click that had no pointer
+// comes from assistive technology.
+view DropButton() {
+  <button
+    id="drop"
+    class="primary main"
+    aria-disabled={game.next_seed is none and not game.is_paused}
+    on.pointerdown={if event.button == 0 { game.press(event.time_stamp) }}
+    on.click={if event.click_count == 0 { game.press(event.time_stamp) }}
+    on.keydown={if event.key is " " | "Enter" { press_by_key(event) }}
+    on.keyup.space.prevent={}
+  >
+    if game.is_paused {
+      "Carry on"
+    } else if game.next_seed is some(seed) {
+      <Gem seed={seed}/>
+      "Drop the {seed.mineral.name}"
+    } else {
+      "Setting…"
+    }
+  </button>
+}
+
+// A key that's held down drops one seed, and not all of them.
+pub fn press_by_key(event: KeyEvent) {
+  event.prevent_default()
+  event.stop_propagation()
+  if not event.repeat { game.press(event.time_stamp) }
+}
+
+// After a click on one of these, Space should drop a seed and not click it again.
+view Controls() {
+  <div class="controls" on.click={if event.click_count > 0 { Window.focus("drop") }}>
+    <button class="ghost" on.click={game.restart()}>
+      <Icon name={icons.rotate_ccw}/>"Start over"
+    </button>
+    <button
+      class="ghost"
+      aria-pressed={game.is_paused}
+      disabled={game.is_over}
+      on.click={if game.is_paused { game.resume() } else { game.pause() }}
+    >
+      <Icon name={icons.pause}/>
+      "Pause"
+    </button>
+  </div>
+}
