@@ -1,6 +1,6 @@
 // The game's state, and what the player can do to it.
 import router
-import ./rules/level { Level }
+import ./rules/level { Level, wild_count }
 import ./rules/session { Session }
 
 // A longer gap between frames is a stall, and the player shouldn't lose a flask to one.
@@ -34,9 +34,19 @@ task pause_when_hidden {
   }
 }
 
+// The focus goes to the button that drops a seed, so that Space does that and nothing else.
 fn begin() {
   @is_paused = false
   @caught_up_to = none
+  Window.focus("drop")
+}
+
+pub fn open(level: Level) { router.push("?flask={level.slug()}") }
+
+pub fn open_wild() { open(:wild(Random.below(wild_count))) }
+
+pub fn go_on() {
+  if @session.level.next_lesson() is some(next) { open(next) } else { open_wild() }
 }
 
 pub fn restart() {

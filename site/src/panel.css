@@ -41,7 +41,8 @@ h2 { margin: 0.15rem 0 0.4rem; font: 400 2.4rem/1.1 var(--font-heading); }
   font-size: 1.4rem;
 }
 
-.actions { display: grid; gap: 0.6rem; }
+/* This has room for the verdict too, so that nothing jumps when it appears. */
+.actions { display: grid; gap: 0.6rem; align-content: start; min-height: 11.5rem; }
 
 #drop { touch-action: manipulation; user-select: none; }
 #drop :global(svg) { width: 2rem; height: 2rem; padding: 0.2rem; border-radius: 50%; background: var(--night); }

@@ -2,7 +2,8 @@
 import icons { Icon }
 import ./game
 import ./gem { Gem }
-import ./rules/seed { Mineral, Seed }
+import ./rules/seed { Seed }
+import ./verdict { Verdict }
 
 pub view Panel() {
   live level = game.session.level
@@ -16,8 +17,12 @@ pub view Panel() {
     <Seeds/>
     <Flecks/>
     <div class="actions">
-      <DropButton/>
-      <Controls/>
+      if game.is_over {
+        <Verdict/>
+      } else {
+        <DropButton/>
+        <Controls/>
+      }
     </div>
   </section>
 }
@@ -112,7 +117,6 @@ view Controls() {
     <button
       class="ghost"
       aria-pressed={game.is_paused}
-      disabled={game.is_over}
       on.click={if game.is_paused { game.resume() } else { game.pause() }}
     >
       <Icon name={icons.pause}/>

@@ -1,0 +1,9 @@
+.verdict { display: grid; gap: 0.5rem; outline: none; animation: appear 0.6s; }
+h3 { margin: 0; font: italic 400 1.8rem/1.1 var(--font-heading); }
+.grade-flawless h3 { color: var(--gold); }
+p { margin: 0 0 0.3rem; color: var(--soft); }
+
+.choices { display: grid; grid-template-columns: 1fr 1fr; gap: 0.5rem; }
+.choices button { min-height: 2.75rem; }
+
+@keyframes appear { from { opacity: 0; } }

@@ -1,0 +1,46 @@
+// What the panel says once the flask is solid.
+import icons { Icon }
+import ./game
+import ./rules/grade { Grade }
+
+live missed = game.session.puzzle.flecks.size - game.session.caught()
+live earned = Grade.of(game.session.caught(), game.session.puzzle.flecks.size)
+
+fn explanation() -> Text {
+  round = game.session.round
+  unused = round.setup.seeds.size - round.drops.size
+  wasted = round.drops.count(drop => drop.is_wasted)
+  if @missed == 0 { return "Every fleck is in a crystal of its own color." }
+  if unused > 0 {
+    return "The flask set with {unused.with_noun("seed", "seeds")} still in the dropper."
+  }
+
+  if wasted > 0 {
+    return "{wasted.with_noun("seed", "seeds")} landed on solid crystal, and couldn't grow."
+  }
+
+  "{@missed.with_noun("fleck", "flecks")} ended up in the wrong color."
+}
+
+// The focus goes to the words and not to a button, so that a late press of Space can't skip them.
+pub view Verdict() {
+  <div
+    class="verdict grade-{@earned.name}"
+    tabindex="-1"
+    autofocus
+    on.keydown.space={if event.target_is_self { event.prevent_default() }}
+  >
+    <h3>{@earned.title}</h3>
+    <p>{explanation()}</p>
+    <div class="choices">
+      <button class.primary={@earned != :flawless} on.click={game.restart()}>
+        <Icon name={icons.rotate_ccw}/>
+        "Try again"
+      </button>
+      <button class.primary={@earned == :flawless} on.click={game.go_on()}>
+        if game.session.level.next_lesson() is none { "A wild flask" } else { "Next flask" }
+        <Icon name={icons.arrow_right}/>
+      </button>
+    </div>
+  </div>
+}

@@ -1,0 +1,45 @@
+import test_tabs { BrowserTab, css, wait }
+import ./helpers { open_page, press_at, score, seed_states, solve, wait_until_solid }
+import ./rules/level { Level }
+
+with test_tabs
+
+fn verdict(tab: BrowserTab) -> List<Text> { tab.texts(css(".verdict h3, .verdict > p")) }
+
+test "a flawless slab leads to the next flask, and Back returns" {
+  set_time_limit(120s)
+  tab = open_page("/?flask=1")
+  solve(tab, :lesson(1))
+  expect verdict(tab) == ["Flawless", "Every fleck is in a crystal of its own color."]
+
+  // A stray press doesn't take the slab away.
+  tab.press("space")
+  expect score(tab) == "6 of 6 caught"
+
+  tab.click("Next flask")
+  expect tab.address() == "/?flask=2" and tab.is_visible("Head Start")
+  expect tab.is_focused("Drop the citrine")
+  tab.back()
+  expect tab.is_visible("First Frost") and score(tab) == "0 of 6 caught"
+}
+
+test "the verdict says when a seed was wasted, and then there's another try" {
+  set_time_limit(120s)
+  tab = open_page("/?flask=1")
+  press_at(tab, [0, 0])
+  wait_until_solid()
+  expect verdict(tab) == ["Cloudy", "1 seed landed on solid crystal, and couldn't grow."]
+  tab.click("Try again")
+  tab.press("space")
+  expect seed_states(tab) == ["Ruby, dropped", "Sapphire, next"]
+}
+
+test "the verdict says when seeds were left, and the last lesson leads to a wild flask" {
+  set_time_limit(120s)
+  tab = open_page("/?flask=12")
+  tab.press("space")
+  wait(30s)
+  expect verdict(tab) == ["Cloudy", "The flask set with 6 seeds still in the dropper."]
+  tab.click("A wild flask")
+  expect tab.address().starts_with("/?flask=wild-") and tab.is_visible("Wild flask")
+}
