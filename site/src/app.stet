@@ -1,7 +1,8 @@
 // Seeds in the Flask. The rules are in rules/, the drawing is in paint/, and the state is in
 // game.stet.
 import ./game
-import ./panel { Panel, press_by_key }
+import ./controls { press_by_key }
+import ./panel { Panel }
 import ./stage { Stage }
 
 view Page() {

@@ -10,6 +10,8 @@ live chosen_level = Level.from_slug(router.query("flask") else "") else Level.le
 
 pub var session = Session(@chosen_level)
 pub var is_paused = false
+pub var is_slow = false
+pub var shows_hints = starts_with_hints(@chosen_level)
 
 pub live next_seed = @session.round.next_seed()
 pub live is_over = @session.round.is_over()
@@ -22,6 +24,7 @@ task follow_address {
 
   if @chosen_level != @session.level {
     @session = Session(@chosen_level)
+    @shows_hints = starts_with_hints(@chosen_level)
     begin()
   }
 }
@@ -33,6 +36,8 @@ task pause_when_hidden {
     if not Window.is_visible() { pause() }
   }
 }
+
+fn starts_with_hints(level: Level) -> Bool { level == :lesson(1) }
 
 // The focus goes to the button that drops a seed, so that Space does that and nothing else.
 fn begin() {
@@ -54,19 +59,39 @@ pub fn restart() {
   begin()
 }
 
+pub fn demonstrate() {
+  @session.restart(is_demo: true)
+  begin()
+}
+
+pub fn toggle_hints() { @shows_hints = not @shows_hints }
+
+pub fn toggle_slow() { @is_slow = not @is_slow }
+
 pub fn pause() { @is_paused = not @is_over }
 
-pub fn resume() { @is_paused = false }
+pub fn toggle_pause() {
+  if @is_paused { @is_paused = false } else { pause() }
+}
 
 pub fn catch_up(now: F64) {
   last = @caught_up_to else now
   @caught_up_to = max(now, last)
   if @is_paused { return }
-  @session.advance((now - last).clamp(0.0, longest_frame_ms) / 1000.0)
+  seconds = (now - last).clamp(0.0, longest_frame_ms) / 1000.0
+
+  // Slow motion is for aiming, so it ends with the last seed.
+  @session.advance(if @is_slow and @next_seed is not none { seconds / 2.0 } else { seconds })
 }
 
 // A press counts from when it was made, so a slow screen doesn't make it late or early.
 pub fn press(time_stamp: F64) {
   catch_up(time_stamp)
-  if @is_paused { resume() } else { @session.press() }
+  if @is_paused {
+    @is_paused = false
+  } else if @session.is_demo and not @is_over {
+    restart()
+  } else {
+    @session.press()
+  }
 }

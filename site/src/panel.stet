@@ -1,5 +1,5 @@
 // What's beside the flask: the level, the seeds to come, the score and the controls.
-import icons { Icon }
+import ./controls { Controls, DropButton }
 import ./game
 import ./gem { Gem }
 import ./rules/seed { Seed }
@@ -75,52 +75,5 @@ view Flecks() {
         <span class="fleck-{fate.name}"><Gem seed={Seed { mineral, facing: 5 }}/></span>
       }
     </div>
-  </div>
-}
-
-// A seed drops as the button goes down, since timing is the whole game. A click that had no pointer
-// comes from assistive technology.
-view DropButton() {
-  <button
-    id="drop"
-    class="primary main"
-    aria-disabled={game.next_seed is none and not game.is_paused}
-    on.pointerdown={if event.button == 0 { game.press(event.time_stamp) }}
-    on.click={if event.click_count == 0 { game.press(event.time_stamp) }}
-    on.keydown={if event.key is " " | "Enter" { press_by_key(event) }}
-    on.keyup.space.prevent={}
-  >
-    if game.is_paused {
-      "Carry on"
-    } else if game.next_seed is some(seed) {
-      <Gem seed={seed}/>
-      "Drop the {seed.mineral.name}"
-    } else {
-      "Setting…"
-    }
-  </button>
-}
-
-// A key that's held down drops one seed, and not all of them.
-pub fn press_by_key(event: KeyEvent) {
-  event.prevent_default()
-  event.stop_propagation()
-  if not event.repeat { game.press(event.time_stamp) }
-}
-
-// After a click on one of these, Space should drop a seed and not click it again.
-view Controls() {
-  <div class="controls" on.click={if event.click_count > 0 { Window.focus("drop") }}>
-    <button class="ghost" on.click={game.restart()}>
-      <Icon name={icons.rotate_ccw}/>"Start over"
-    </button>
-    <button
-      class="ghost"
-      aria-pressed={game.is_paused}
-      on.click={if game.is_paused { game.resume() } else { game.pause() }}
-    >
-      <Icon name={icons.pause}/>
-      "Pause"
-    </button>
   </div>
 }

@@ -13,7 +13,7 @@ fn animate(canvas: HTMLCanvasElement) {
     game.catch_up(now)
     match_screen(canvas)
     pen = fresh_pen(canvas) else return
-    paint_scene(pen, game.session, now / 1000.0)
+    paint_scene(pen, game.session, game.shows_hints, now / 1000.0)
   }
 }
 
@@ -34,6 +34,10 @@ pub view Stage() {
       on.pointerdown={if event.button == 0 { game.press(event.time_stamp) }}
       on.mount={await animate(element)}
     ></canvas>
-    if game.is_paused { <p class="banner">"Paused"</p> }
+    if game.is_paused {
+      <p class="banner">"Paused"</p>
+    } else if game.session.is_demo {
+      <p class="banner">"One way to do it"</p>
+    }
   </div>
 }

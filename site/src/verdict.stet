@@ -5,11 +5,16 @@ import ./rules/grade { Grade }
 
 live missed = game.session.puzzle.flecks.size - game.session.caught()
 live earned = Grade.of(game.session.caught(), game.session.puzzle.flecks.size)
+live is_won = @earned == :flawless and not game.session.is_demo
 
 fn explanation() -> Text {
   round = game.session.round
   unused = round.setup.seeds.size - round.drops.size
   wasted = round.drops.count(drop => drop.is_wasted)
+  if game.session.is_demo {
+    return "That was the solution that the flecks were placed from."
+  }
+
   if @missed == 0 { return "Every fleck is in a crystal of its own color." }
   if unused > 0 {
     return "The flask set with {unused.with_noun("seed", "seeds")} still in the dropper."
@@ -30,14 +35,16 @@ pub view Verdict() {
     autofocus
     on.keydown.space={if event.target_is_self { event.prevent_default() }}
   >
-    <h3>{@earned.title}</h3>
+    <h3>
+      if game.session.is_demo { "Like so" } else { {@earned.title} }
+    </h3>
     <p>{explanation()}</p>
     <div class="choices">
-      <button class.primary={@earned != :flawless} on.click={game.restart()}>
+      <button class.primary={not @is_won} on.click={game.restart()}>
         <Icon name={icons.rotate_ccw}/>
-        "Try again"
+        if game.session.is_demo { "My turn" } else { "Try again" }
       </button>
-      <button class.primary={@earned == :flawless} on.click={game.go_on()}>
+      <button class.primary={@is_won} on.click={game.go_on()}>
         if game.session.level.next_lesson() is none { "A wild flask" } else { "Next flask" }
         <Icon name={icons.arrow_right}/>
       </button>

@@ -1,6 +1,5 @@
 import test_tabs { BrowserTab, css, wait }
 import ./helpers { open_page, press_at, score, seed_states, solve, wait_until_solid }
-import ./rules/level { Level }
 
 with test_tabs
 

@@ -4,15 +4,21 @@ import ./crystals
 import ./dish
 import ./dropper
 import ./flecks { paint_flecks }
+import ./marks
 import ./tools { Pen }
 
 // `seconds` is any steady clock, for the things that move by themselves.
-pub fn paint_scene(pen: Pen, session: Session, seconds: F64) {
+pub fn paint_scene(pen: Pen, session: Session, shows_hints: Bool, seconds: F64) {
   round = session.round
   route = round.setup.route
   dish.paint_liquid(pen, seconds)
   crystals.paint_crystals(pen, round.flask, session.flask_time())
-  if round.next_seed() is not none { dropper.paint_route(pen, route, round.clock) }
+  if round.next_seed() is not none {
+    dropper.paint_route(pen, route, round.clock)
+    marks.paint_last_try(pen, session.last_try)
+    if shows_hints { marks.paint_hints(pen, session) }
+  }
+
   paint_flecks(pen, session.puzzle.flecks, round.flask, seconds)
   dish.paint_glass(pen)
   if round.next_seed() is some(seed) {

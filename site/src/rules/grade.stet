@@ -1,8 +1,8 @@
 // What a finished slab is called.
 pub table Grade | title: Str {
-  cloudy | "Cloudy"
-  fine | "Fine"
-  flawless | "Flawless"
+  cloudy        | "Cloudy"
+  fine          | "Fine"
+  flawless      | "Flawless"
 }
 
 pub fn Grade.of(caught: Size, total: Size) -> Grade {

@@ -1,7 +1,7 @@
 // A level as it's being played. This turns real time into a round's ticks.
 import ./level { Level }
 import ./puzzle { Puzzle, count_caught }
-import ./round { Round }
+import ./round { Drop, Round }
 import ./route { ticks_per_second }
 
 // Once the seeds are gone there's nothing to do but watch, so time runs faster.
@@ -13,6 +13,10 @@ pub type Session {
   pub readonly round: Round,
   // How far it is to the round's next tick, from 0 to 1.
   pub readonly fraction: F64 = 0.0,
+  // In a demonstration, the solution does the pressing.
+  pub readonly is_demo: Bool = false,
+  // Where the player dropped seeds before starting over.
+  pub readonly last_try: List<Drop> = [],
 }
   // The player has the very dropper and seeds that the flecks were placed for.
   claim @round.setup == @puzzle.setup
@@ -22,12 +26,16 @@ pub fn Session.new(level: Level) -> Session {
   Session { level, round: Round(puzzle.setup), puzzle }
 }
 
-pub fn Session.restart(edit self) {
+pub fn Session.restart(edit self, is_demo: Bool = false) {
+  if not @is_demo and not @round.drops.is_empty() { @last_try = @round.drops }
+  @is_demo = is_demo
   @round = Round(@puzzle.setup)
   @fraction = 0.0
 }
 
-pub fn Session.press(edit self) { @round.press() }
+pub fn Session.press(edit self) {
+  if not @is_demo { @round.press() }
+}
 
 pub fn Session.advance(edit self, seconds: F64) {
   is_waiting = @round.next_seed() is none and not @round.is_over()
@@ -35,6 +43,7 @@ pub fn Session.advance(edit self, seconds: F64) {
   while @fraction >= 1.0 {
     @fraction -= 1.0
     @round.tick()
+    if @is_demo and @puzzle.solution.has(@round.clock) { @round.press() }
   }
 }
 

@@ -27,3 +27,23 @@ test "starting over gives the same flask, untouched" {
   session.restart()
   expect session.round == Session(:lesson(2)).round and session.fraction == 0.0
 }
+
+test "a demonstration catches every fleck, whatever the player presses" {
+  var session = Session(:lesson(each(1..=12)))
+  session.restart(is_demo: true)
+  session.press()
+  while not session.round.is_over() { session.advance(0.21) }
+  expect session.round.drops.map(drop => drop.tick) == session.puzzle.solution
+  expect session.caught() == session.puzzle.flecks.size
+}
+
+test "the last try is the player's latest that dropped anything" {
+  var session = Session(:lesson(2))
+  session.advance(1.0)
+  session.press()
+  session.restart()
+  session.restart(is_demo: true)
+  session.advance(10.0)
+  session.restart()
+  expect session.last_try.map(drop => drop.tick) == [60]
+}

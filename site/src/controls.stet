@@ -1,0 +1,66 @@
+// The buttons that play the game.
+import icons { Icon }
+import ./game
+import ./gem { Gem }
+
+// A seed drops as the button goes down, since timing is the whole game. A click that had no pointer
+// comes from assistive technology.
+pub view DropButton() {
+  <button
+    id="drop"
+    class="primary main"
+    aria-disabled={game.next_seed is none and not game.is_paused and not game.session.is_demo}
+    on.pointerdown={if event.button == 0 { game.press(event.time_stamp) }}
+    on.click={if event.click_count == 0 { game.press(event.time_stamp) }}
+    on.keydown={if event.key is " " | "Enter" { press_by_key(event) }}
+    on.keyup.space.prevent={}
+  >
+    if game.is_paused {
+      "Carry on"
+    } else if game.session.is_demo {
+      "My turn"
+    } else if game.next_seed is some(seed) {
+      <Gem seed={seed}/>
+      "Drop the {seed.mineral.name}"
+    } else {
+      "Setting…"
+    }
+  </button>
+}
+
+// A key that's held down drops one seed, and not all of them.
+pub fn press_by_key(event: KeyEvent) {
+  event.prevent_default()
+  event.stop_propagation()
+  if not event.repeat { game.press(event.time_stamp) }
+}
+
+// After a click on one of these, Space should drop a seed and not click it again.
+pub view Controls() {
+  <div class="controls" on.click={if event.click_count > 0 { Window.focus("drop") }}>
+    <Control icon={icons.rotate_ccw} label="Start over" on.click={game.restart()}/>
+    <Control
+      icon={icons.pause}
+      label="Pause"
+      aria-pressed={game.is_paused}
+      on.click={game.toggle_pause()}
+    />
+    <Control
+      icon={icons.snail}
+      label="Slow"
+      aria-pressed={game.is_slow}
+      on.click={game.toggle_slow()}
+    />
+    <Control
+      icon={icons.lightbulb}
+      label="Hints"
+      aria-pressed={game.shows_hints}
+      on.click={game.toggle_hints()}
+    />
+    <Control icon={icons.eye} label="Show me" on.click={game.demonstrate()}/>
+  </div>
+}
+
+view Control(icon: icons.Drawing, label: Str, ...button) {
+  <button class="ghost" ...><Icon name={icon}/>{label}</button>
+}
