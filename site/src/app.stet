@@ -3,6 +3,7 @@
 import ./game
 import ./controls { press_by_key }
 import ./panel { Panel }
+import ./shelves { Shelves }
 import ./stage { Stage }
 
 view Page() {
@@ -10,12 +11,13 @@ view Page() {
     class="page dark"
     on.keydown={if event.key == " " and event.target_is_self { press_by_key(event) }}
   >
-    <header class="masthead"><h1>"Seeds in the Flask"</h1></header>
+    <header id="top" class="masthead"><h1>"Seeds in the Flask"</h1></header>
     <main>
       <div class="bench">
         <Stage/>
         <Panel/>
       </div>
+      <Shelves/>
     </main>
   </div>
 }

@@ -37,7 +37,11 @@ pub fn press_by_key(event: KeyEvent) {
 
 // After a click on one of these, Space should drop a seed and not click it again.
 pub view Controls() {
-  <div class="controls" on.click={if event.click_count > 0 { Window.focus("drop") }}>
+  <div
+    class="controls"
+    role="presentation"
+    on.click={if event.click_count > 0 { Window.focus("drop") }}
+  >
     <Control icon={icons.rotate_ccw} label="Start over" on.click={game.restart()}/>
     <Control
       icon={icons.pause}

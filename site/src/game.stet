@@ -1,5 +1,6 @@
 // The game's state, and what the player can do to it.
 import router
+import ./cabinet
 import ./rules/level { Level, wild_count }
 import ./rules/session { Session }
 
@@ -46,7 +47,10 @@ fn begin() {
   Window.focus("drop")
 }
 
-pub fn open(level: Level) { router.push("?flask={level.slug()}") }
+pub fn open(level: Level) {
+  if level == @session.level { restart() } else { router.push("?flask={level.slug()}") }
+  Window.scroll_to("top")
+}
 
 pub fn open_wild() { open(:wild(Random.below(wild_count))) }
 
@@ -77,11 +81,17 @@ pub fn toggle_pause() {
 pub fn catch_up(now: F64) {
   last = @caught_up_to else now
   @caught_up_to = max(now, last)
-  if @is_paused { return }
-  seconds = (now - last).clamp(0.0, longest_frame_ms) / 1000.0
+  if not @is_paused { advance((now - last).clamp(0.0, longest_frame_ms) / 1000.0) }
+}
+
+fn advance(seconds: F64) {
+  was_over = @session.round.is_over()
 
   // Slow motion is for aiming, so it ends with the last seed.
   @session.advance(if @is_slow and @next_seed is not none { seconds / 2.0 } else { seconds })
+  if @session.round.is_over() and not was_over and not @session.is_demo {
+    cabinet.keep(@session.level, @session.slab())
+  }
 }
 
 // A press counts from when it was made, so a slow screen doesn't make it late or early.

@@ -1,10 +1,12 @@
 // How crystals grow. A cell that turns solid sends its crystal's front toward each neighbor, and
 // every cell keeps the earliest front that's sent its way.
+import json { Json }
 import ./lattice { Cell, Direction, cell_count, neighbor }
 import ./seed { Mineral, Seed }
 
 // A seed that landed in liquid, at the tick `born`.
 pub data Crystal { seed: Seed, origin: Cell, born: Int }
+pub Crystal is Json
 
 // A crystal's front gets to a cell at `tick`. Crystals are numbered from the oldest.
 pub data Arrival { tick: Int, crystal: Size, source: Source }
@@ -99,6 +101,8 @@ pub fn Flask.owner(self, cell: Cell) -> Size? {
 }
 
 pub fn Flask.mineral_at(self, cell: Cell) -> Mineral? { @crystals[try @owner(cell)].seed.mineral }
+
+pub fn Flask.is_growing(self) -> Bool { not @pending.is_empty() }
 
 pub fn Flask.is_solid(self) -> Bool { not @crystals.is_empty() and @pending.is_empty() }
 

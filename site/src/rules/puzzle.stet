@@ -1,10 +1,12 @@
 // A flask to solve. The only way to make one is from a solution, so there's always a solution.
+import json { Json }
 import ./flask { Flask }
 import ./lattice { Cell }
 import ./round { Setup, play }
 import ./seed { Mineral }
 
 pub data Fleck { cell: Cell, mineral: Mineral }
+pub Fleck is Json
 
 pub type Fate = afloat | caught | lost
 
@@ -38,7 +40,7 @@ pub fn Puzzle.new(setup: Setup, solution: [Int], cells: [Cell]) -> Puzzle {
   Puzzle { setup, solution, flecks }
 }
 
-pub fn count_caught(flecks: [Fleck], flask: Flask) -> Int {
+pub fn count_caught(flecks: [Fleck], flask: Flask) -> Size {
   claim result == flecks.count(fleck => flask.mineral_at(fleck.cell) == fleck.mineral)
 
   flecks.count(fleck => fleck.fate_in(flask) == :caught)

@@ -70,6 +70,6 @@ pub fn play(setup: Setup, presses: [Int]) -> Round {
     round.press()
   }
 
-  while not round.drops.is_empty() and not round.is_over() { round.tick() }
+  while round.flask.is_growing() { round.tick() }
   round
 }

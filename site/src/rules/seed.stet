@@ -1,4 +1,5 @@
 // The kinds of seed, and how fast each grows in each direction.
+import json { Json }
 import ./lattice { Direction }
 import ./point { Point }
 
@@ -24,6 +25,7 @@ table paces(mineral: Mineral) -> [Pace; 6] {
 }
 
 pub data Seed { mineral: Mineral, facing: Direction = 0 }
+pub Seed is Json
 
 pub fn Seed.pace(self, direction: Direction) -> Pace {
   paces(@mineral)[lattice.turned(direction, -@facing)]

@@ -1,4 +1,5 @@
 // A level as it's being played. This turns real time into a round's ticks.
+import ./collection { Slab }
 import ./level { Level }
 import ./puzzle { Puzzle, count_caught }
 import ./round { Drop, Round }
@@ -51,4 +52,8 @@ pub fn Session.advance(edit self, seconds: F64) {
 pub fn Session.dropper_time(self) -> F64 { F64(@round.clock) + @fraction }
 pub fn Session.flask_time(self) -> F64 { F64(@round.flask.now) + @fraction }
 
-pub fn Session.caught(self) -> Int { count_caught(@puzzle.flecks, @round.flask) }
+pub fn Session.caught(self) -> Size { count_caught(@puzzle.flecks, @round.flask) }
+
+pub fn Session.slab(self) -> Slab {
+  Slab { crystals: @round.flask.crystals, flecks: @puzzle.flecks, caught: @caught() }
+}

@@ -1,0 +1,63 @@
+// The cabinet's shelves, which show each flask's best slab and are the way to choose a flask.
+import browser
+import ./cabinet
+import ./game
+import ./paint/slab { paint_slab }
+import ./paint/tools { fresh_pen }
+import ./rules/collection { Slab }
+import ./rules/level { Level, all_lessons, lesson_count }
+
+pub view Shelves() {
+  live flawless = all_lessons().count(level => cabinet.kept.is_flawless(level))
+  live extras = cabinet.kept.extras()
+
+  <section id="cabinet" class="cabinet">
+    <header>
+      <h2>"Your cabinet"</h2>
+      <p>"{@flawless} of {lesson_count} flawless"</p>
+    </header>
+    <ul>
+      for level in all_lessons() key level.slug() { <Tile level={level}/> }
+    </ul>
+    <header><h2>"Daily and wild flasks"</h2></header>
+    if @extras.is_empty() {
+      <p>"Finish a daily flask or a wild one, and its slab will be kept here."</p>
+    } else {
+      <ul>
+        for level in @extras key level.slug() { <Tile level={level}/> }
+      </ul>
+    }
+  </section>
+}
+
+view Tile(level: Level) {
+  live best = cabinet.kept.best(level)
+
+  <li class.flawless={cabinet.kept.is_flawless(level)}>
+    <button class="plain tile" on.click={game.open(level)}>
+      if @best is some(slab) {
+        <SlabPicture key={slab} slab={slab} pixels={360} aria-hidden="true"/>
+      } else if level is :lesson(number) {
+        <span class="unplayed" aria-hidden="true">"{number}"</span>
+      }
+      <span class="title">{level.title()}</span>
+      <small>{@best.map(slab => slab.summary()) else "Still liquid"}</small>
+    </button>
+  </li>
+}
+
+// Growing a slab takes a moment, so a picture isn't painted until it's about to be scrolled to.
+pub view SlabPicture(slab: Slab, pixels: Int, ...canvas) {
+  var is_near = false
+
+  fn paint(canvas: HTMLCanvasElement) {
+    IntersectionObserver(
+      entries => @is_near = entries.any(entry => entry.is_intersecting),
+      root_margin: "800px",
+    ).observe(canvas)
+    await until @is_near
+    if fresh_pen(canvas) is some(pen) { paint_slab(pen, slab.regrown(), slab.flecks) }
+  }
+
+  <canvas width={pixels} height={pixels} on.mount={await paint(element)} ...></canvas>
+}

@@ -1,0 +1,78 @@
+import test_tabs { BrowserTab, css, wait }
+import ./helpers { color_at, mineral_of, open_page, press_at, seed_states, solve, wait_until_solid }
+import ./rules/level { Level }
+import ./rules/point { Point }
+
+with test_tabs
+
+fn tiles(tab: BrowserTab) -> List<Text> { tab.texts(css(".tile small")) }
+
+fn waste_the_flask(tab: BrowserTab) {
+  press_at(tab, [0, 0, 0, 0, 0])
+  wait_until_solid()
+}
+
+test "a new player's cabinet is empty, and a tile opens its flask" {
+  tab = open_page("/?flask=1")
+  expect tiles(tab) == List.filled(12, Text("Still liquid"))
+  expect tab.is_visible("0 of 12 flawless")
+  tab.click(css(".tile", showing: "The Blade"))
+  expect tab.address() == "/?flask=4" and tab.is_focused("Drop the ruby")
+  expect tab.bounding_box(css(".masthead")).y == 0.0
+}
+
+test "the tile of the flask that's being played starts it over" {
+  tab = open_page("/?flask=1")
+  tab.press("space")
+  tab.click(css(".tile", showing: "First Frost"))
+  expect seed_states(tab) == ["Ruby, next", "Sapphire, waiting"]
+}
+
+test "a better slab replaces a worse one, but not the other way round, and it outlasts a reload" {
+  set_time_limit(180s)
+  tab = open_page("/?flask=1")
+  waste_the_flask(tab)
+  expect tiles(tab)[..2] == ["Cloudy · 3 of 6 flecks", "Still liquid"]
+  expect tab.is_visible("0 of 12 flawless")
+  tab.click("Try again")
+  solve(tab, :lesson(1))
+  tab.click("Try again")
+  waste_the_flask(tab)
+  expect tiles(tab)[0] == "Flawless · 6 of 6 flecks" and tab.is_visible("1 of 12 flawless")
+
+  // The first slab was all ruby, so a sapphire shows that the picture has changed too.
+  puzzle = Level.lesson(1).puzzle()
+  spot = puzzle.setup.route.point_at(puzzle.solution[1]) + Point { x: 3.0, y: 4.0 }
+  expect mineral_of(color_at(tab, css(".tile canvas"), spot)) == :sapphire
+  tab.reload()
+  wait(250ms)
+  expect tiles(tab)[0] == "Flawless · 6 of 6 flecks"
+  expect mineral_of(color_at(tab, css(".tile canvas"), spot)) == :sapphire
+}
+
+test "a demonstration's slab isn't kept" {
+  set_time_limit(120s)
+  tab = open_page("/?flask=1")
+  tab.click("Show me")
+  wait(22s)
+  expect tab.is_visible("Like so") and tiles(tab)[0] == "Still liquid"
+}
+
+test "two tabs that finish together keep both slabs" {
+  set_time_limit(120s)
+  (one, other) = (open_page("/?flask=1"), open_page("/?flask=wild-7"))
+  press_at(one, [0, 0])
+  waste_the_flask(other)
+  for tab in [one, other] {
+    expect tiles(tab).size == 13 and tiles(tab).count(text => text != "Still liquid") == 2
+    expect tab.texts(css(".tile .title"))[12] == "No. 7"
+  }
+}
+
+test "a damaged cabinet doesn't stop the game" {
+  tab = open_page("/?flask=1")
+  tab.store(:local, "cabinet", `{"slabs":{"1":{"crystals":"?"}}}`)
+  tab.reload()
+  tab.press("space")
+  expect tiles(tab)[0] == "Still liquid" and seed_states(tab)[0] == "Ruby, dropped"
+}
