@@ -53,3 +53,6 @@ html, body { background: var(--night); }
 }
 
 .primary.main { height: 3.4rem; font-size: 1.1rem; }
+
+dialog { border: 1px solid var(--line); background: #0e1730; }
+dialog .close { position: absolute; top: 0.75rem; right: 0.75rem; }

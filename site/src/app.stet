@@ -1,5 +1,6 @@
 // Seeds in the Flask. The rules are in rules/, the drawing is in paint/, and the state is in
 // game.stet.
+import widgets/toasts
 import ./game
 import ./controls { press_by_key }
 import ./panel { Panel }
@@ -19,5 +20,6 @@ view Page() {
       </div>
       <Shelves/>
     </main>
+    <toasts.ToastList/>
   </div>
 }

@@ -1,7 +1,10 @@
+import json
 import test_tabs { BrowserTab, TestColor, css, open_blank_tab, role, wait }
 import ./paint/tools { half_width }
+import ./rules/collection { Collection, Slab }
 import ./rules/level { Level }
 import ./rules/point { Point }
+import ./rules/round { play }
 import ./rules/seed { Mineral }
 
 pub fn the_flask() -> Text { role(:img, "The flask") }
@@ -12,6 +15,24 @@ pub fn open_page(address: Str) -> BrowserTab {
   tab.resize(1000, 560)
   tab.set_frame_rate(4)
   tab.visit(address)
+  tab
+}
+
+// Opens the page for a player who has already solved these levels.
+pub fn open_with_slabs(address: Str, levels: [Level]) -> BrowserTab {
+  var collection = Collection {}
+  for level in levels {
+    puzzle = level.puzzle()
+    crystals = play(puzzle.setup, puzzle.solution).flask.crystals
+    collection.keep(level.slug(), Slab {
+      crystals,
+      flecks: puzzle.flecks,
+      caught: puzzle.flecks.size,
+    })
+  }
+
+  tab = open_page(address)
+  tab.store(:local, "cabinet", json.encode(collection))
   tab
 }
 

@@ -42,4 +42,4 @@ h2 { margin: 0.15rem 0 0.4rem; font: 400 2.4rem/1.1 var(--font-heading); }
 }
 
 /* This has room for the verdict too, so that nothing jumps when it appears. */
-.actions { display: grid; gap: 0.6rem; align-content: start; min-height: 11.5rem; }
+.actions { display: grid; gap: 0.6rem; align-content: start; min-height: 13.5rem; }

@@ -26,7 +26,7 @@ li { position: relative; margin: 0; }
 .tile { display: grid; justify-items: center; gap: 0; width: 100%; padding: 0.25rem; text-align: center; }
 .tile > :first-child { transition: scale 0.2s; }
 .tile:hover > :first-child { scale: 1.04; }
-canvas { display: block; width: 100%; height: auto; }
+.tile :global(canvas) { display: block; width: 100%; height: auto; }
 
 .unplayed {
   display: grid;
@@ -44,3 +44,5 @@ canvas { display: block; width: 100%; height: auto; }
 .title { margin-top: 0.25rem; font: 400 1.1rem/1.4 var(--font-heading); }
 small { color: var(--soft); font-size: 0.75rem; }
 .flawless small { color: var(--gold); }
+
+.look { position: absolute; top: -0.25rem; right: -0.25rem; color: var(--soft); }

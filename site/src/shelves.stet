@@ -1,11 +1,13 @@
 // The cabinet's shelves, which show each flask's best slab and are the way to choose a flask.
 import browser
+import icons { Icon }
 import ./cabinet
 import ./game
 import ./paint/slab { paint_slab }
 import ./paint/tools { fresh_pen }
 import ./rules/collection { Slab }
 import ./rules/level { Level, all_lessons, lesson_count }
+import ./viewer { Viewer }
 
 pub view Shelves() {
   live flawless = all_lessons().count(level => cabinet.kept.is_flawless(level))
@@ -43,7 +45,24 @@ view Tile(level: Level) {
       <span class="title">{level.title()}</span>
       <small>{@best.map(slab => slab.summary()) else "Still liquid"}</small>
     </button>
+    if @best is some(slab) { <LookCloser level={level} slab={slab}/> }
   </li>
+}
+
+view LookCloser(level: Level, slab: Slab) {
+  var is_open = false
+
+  <button
+    class="ghost icon look"
+    aria-label="Look at {level.title()}"
+    on.click={
+      game.pause()
+      @is_open = true
+    }
+  >
+    <Icon name={icons.maximize_2}/>
+  </button>
+  if @is_open { <Viewer level={level} slab={slab} on.close={@is_open = false}/> }
 }
 
 // Growing a slab takes a moment, so a picture isn't painted until it's about to be scrolled to.

@@ -33,12 +33,13 @@ test "a better slab replaces a worse one, but not the other way round, and it ou
   tab = open_page("/?flask=1")
   waste_the_flask(tab)
   expect tiles(tab)[..2] == ["Cloudy · 3 of 6 flecks", "Still liquid"]
-  expect tab.is_visible("0 of 12 flawless")
+  expect tab.is_visible("0 of 12 flawless") and tab.is_visible("This slab is now in your cabinet.")
   tab.click("Try again")
   solve(tab, :lesson(1))
   tab.click("Try again")
   waste_the_flask(tab)
   expect tiles(tab)[0] == "Flawless · 6 of 6 flecks" and tab.is_visible("1 of 12 flawless")
+  expect not tab.is_visible("This slab is now in your cabinet.")
 
   // The first slab was all ruby, so a sapphire shows that the picture has changed too.
   puzzle = Level.lesson(1).puzzle()

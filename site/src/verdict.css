@@ -4,6 +4,7 @@ h3 { margin: 0; font: italic 400 1.8rem/1.1 var(--font-heading); }
 p { margin: 0 0 0.3rem; color: var(--soft); }
 
 .choices { display: grid; grid-template-columns: 1fr 1fr; gap: 0.5rem; }
-.choices button { min-height: 2.75rem; }
+.choices > button { min-height: 2.75rem; }
+small { color: var(--soft); text-align: center; }
 
 @keyframes appear { from { opacity: 0; } }

@@ -1,11 +1,16 @@
 // What the panel says once the flask is solid.
 import icons { Icon }
+import ./cabinet
 import ./game
 import ./rules/grade { Grade }
+import ./sharing { CopyLink, SavePicture }
 
 live missed = game.session.puzzle.flecks.size - game.session.caught()
 live earned = Grade.of(game.session.caught(), game.session.puzzle.flecks.size)
 live is_won = @earned == :flawless and not game.session.is_demo
+
+live is_kept =
+  not game.session.is_demo and cabinet.kept.best(game.session.level) == game.session.slab()
 
 fn explanation() -> Text {
   round = game.session.round
@@ -48,6 +53,13 @@ pub view Verdict() {
         if game.session.level.next_lesson() is none { "A wild flask" } else { "Next flask" }
         <Icon name={icons.arrow_right}/>
       </button>
+      if not game.session.is_demo {
+        <SavePicture class="ghost" level={game.session.level} slab={game.session.slab()}/>
+        <CopyLink class="ghost" level={game.session.level}/>
+      }
     </div>
+    if @is_kept {
+      <small>"This slab is now in " <a href="#cabinet">"your cabinet"</a> "."</small>
+    }
   </div>
 }
