@@ -21,19 +21,6 @@ html, body { background: var(--night); }
   outline: none;
 }
 
-.masthead {
-  display: flex;
-  align-items: center;
-  justify-content: space-between;
-  gap: 0.5rem;
-  max-width: 84rem;
-  height: var(--masthead);
-  margin: 0 auto;
-  padding: 0 1.5rem;
-}
-
-.masthead h1 { margin: 0; font-size: 1.3rem; font-weight: 400; white-space: nowrap; }
-
 /* The flask is as large as the window allows, with the panel beside it. */
 .bench {
   display: grid;

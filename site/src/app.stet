@@ -1,22 +1,24 @@
 // Seeds in the Flask. The rules are in rules/, the drawing is in paint/, and the state is in
 // game.stet.
 import widgets/toasts
-import ./game
 import ./controls { press_by_key }
+import ./game
+import ./masthead { Masthead }
 import ./panel { Panel }
 import ./shelves { Shelves }
 import ./stage { Stage }
+import ./welcome { Welcome }
 
 view Page() {
   <div
     class="page dark"
     on.keydown={if event.key == " " and event.target_is_self { press_by_key(event) }}
   >
-    <header id="top" class="masthead"><h1>"Seeds in the Flask"</h1></header>
+    <Masthead/>
     <main>
       <div class="bench">
         <Stage/>
-        <Panel/>
+        if game.is_welcome { <Welcome/> } else { <Panel/> }
       </div>
       <Shelves/>
     </main>

@@ -1,5 +1,6 @@
 // The game's state, and what the player can do to it.
 import router
+import time
 import ./cabinet
 import ./rules/level { Level, wild_count }
 import ./rules/session { Session }
@@ -7,9 +8,19 @@ import ./rules/session { Session }
 // A longer gap between frames is a stall, and the player shouldn't lose a flask to one.
 const longest_frame_ms = 250.0
 
-live chosen_level = Level.from_slug(router.query("flask") else "") else Level.lesson(1)
+// The first screen demonstrates this flask, and joins it this many seconds in.
+const showcase = Level.wild(7)
+const showcase_lead = 8.0
 
-pub var session = Session(@chosen_level)
+live requested = router.query("flask").map(slug => Level.from_slug(slug))
+live chosen_level = @requested else none
+pub live is_address_unknown = @requested is some(none)
+
+// This is none on the first screen.
+var opened_level = @chosen_level
+pub live is_welcome = @opened_level is none
+
+pub var session = session_for(@chosen_level)
 pub var is_paused = false
 pub var is_slow = false
 pub var shows_hints = starts_with_hints(@chosen_level)
@@ -23,11 +34,20 @@ var caught_up_to: F64? = none
 task follow_address {
   restart on @chosen_level
 
-  if @chosen_level != @session.level {
-    @session = Session(@chosen_level)
+  if @chosen_level != @opened_level {
+    @opened_level = @chosen_level
+    @session = session_for(@chosen_level)
     @shows_hints = starts_with_hints(@chosen_level)
     begin()
   }
+}
+
+task repeat_showcase {
+  run while @is_welcome and @is_over
+
+  if prefers_stillness() { return }
+  await sleep(5s)
+  @session.restart(is_demo: true)
 }
 
 // Someone who comes back to the tab shouldn't find the dropper already moving.
@@ -38,7 +58,17 @@ task pause_when_hidden {
   }
 }
 
-fn starts_with_hints(level: Level) -> Bool { level == :lesson(1) }
+fn prefers_stillness() -> Bool { Window.matches_media("(prefers-reduced-motion: reduce)") }
+
+fn session_for(level: Level?) -> Session {
+  if level is some(chosen) { return Session(chosen) }
+  var demo = Session(showcase)
+  demo.restart(is_demo: true)
+  demo.advance(if prefers_stillness() { 60.0 } else { showcase_lead })
+  demo
+}
+
+fn starts_with_hints(level: Level?) -> Bool { level == :lesson(1) }
 
 // The focus goes to the button that drops a seed, so that Space does that and nothing else.
 fn begin() {
@@ -48,11 +78,19 @@ fn begin() {
 }
 
 pub fn open(level: Level) {
-  if level == @session.level { restart() } else { router.push("?flask={level.slug()}") }
+  if @opened_level == level { restart() } else { router.push("?flask={level.slug()}") }
   Window.scroll_to("top")
 }
 
 pub fn open_wild() { open(:wild(Random.below(wild_count))) }
+
+pub fn open_daily() {
+  open(:daily(time.date(Clock.now() + 1m * Window.utc_offset_minutes())))
+}
+
+pub fn open_suggestion() {
+  if cabinet.kept.suggestion() is some(level) { open(level) } else { open_wild() }
+}
 
 pub fn go_on() {
   if @session.level.next_lesson() is some(next) { open(next) } else { open_wild() }
@@ -72,7 +110,7 @@ pub fn toggle_hints() { @shows_hints = not @shows_hints }
 
 pub fn toggle_slow() { @is_slow = not @is_slow }
 
-pub fn pause() { @is_paused = not @is_over }
+pub fn pause() { @is_paused = not @is_over and not @is_welcome }
 
 pub fn toggle_pause() {
   if @is_paused { @is_paused = false } else { pause() }
@@ -97,7 +135,9 @@ fn advance(seconds: F64) {
 // A press counts from when it was made, so a slow screen doesn't make it late or early.
 pub fn press(time_stamp: F64) {
   catch_up(time_stamp)
-  if @is_paused {
+  if @is_welcome {
+    open_suggestion()
+  } else if @is_paused {
     @is_paused = false
   } else if @session.is_demo and not @is_over {
     restart()

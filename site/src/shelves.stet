@@ -62,7 +62,9 @@ view LookCloser(level: Level, slab: Slab) {
   >
     <Icon name={icons.maximize_2}/>
   </button>
-  if @is_open { <Viewer level={level} slab={slab} on.close={@is_open = false}/> }
+  if @is_open {
+    <Viewer level={level} slab={slab} on.close={@is_open = false}/>
+  }
 }
 
 // Growing a slab takes a moment, so a picture isn't painted until it's about to be scrolled to.

@@ -28,15 +28,16 @@ fn match_screen(canvas: HTMLCanvasElement) {
 pub view Stage() {
   <div class="stage">
     <canvas
-      class.armed={game.next_seed is not none}
+      class.armed={game.next_seed is not none and not game.is_welcome}
       role="img"
       aria-label="The flask"
-      on.pointerdown={if event.button == 0 { game.press(event.time_stamp) }}
+      on.pointerdown={if event.button == 0 and not game.is_welcome { game.press(event.time_stamp) }}
+      on.pointerup={if event.button == 0 and game.is_welcome { game.open_suggestion() }}
       on.mount={await animate(element)}
     ></canvas>
     if game.is_paused {
       <p class="banner">"Paused"</p>
-    } else if game.session.is_demo {
+    } else if game.session.is_demo and not game.is_welcome {
       <p class="banner">"One way to do it"</p>
     }
   </div>

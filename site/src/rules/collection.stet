@@ -3,7 +3,7 @@ import json { Json }
 import ./flask { Crystal, Flask }
 import ./grade { Grade }
 import ./lattice
-import ./level { Level }
+import ./level { Level, all_lessons }
 import ./puzzle { Fleck }
 
 // A slab is kept as its seeds and flecks, and grown again to be looked at. That takes little room,
@@ -50,6 +50,13 @@ pub fn Collection.discard(edit self, slug: Str) { @slabs.retain((key, _) => key 
 pub fn Collection.best(self, level: Level) -> read Slab? { @slabs.get(level.slug()) }
 
 pub fn Collection.is_flawless(self, level: Level) -> Bool { @best(level)?.grade() == :flawless }
+
+// The lesson to play next: the first that's never been finished, or else the first that isn't
+// flawless.
+pub fn Collection.suggestion(self) -> Level? {
+  if all_lessons().first_where(level => @best(level) is none) is some(level) { return level }
+  all_lessons().first_where(level => not @is_flawless(level))
+}
 
 // The daily and wild flasks that have a slab, with the latest to be added first.
 pub fn Collection.extras(self) -> List<Level> {

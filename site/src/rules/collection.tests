@@ -37,3 +37,18 @@ test "the extras are the daily and wild flasks, latest first" {
   collection.discard("wild-2")
   expect collection.extras() == [:wild(9), :wild(5)]
 }
+
+test "the suggestion is the first new lesson, then the first with a flaw, and then none" {
+  fleck = Fleck { cell: 9940, mineral: :ruby }
+  (flawed, flawless) =
+    (Slab { ..scoring(0), flecks: [fleck] }, Slab { ..scoring(1), flecks: [fleck] })
+  var collection = Collection {}
+  for number in 1..=12 {
+    expect collection.suggestion() == :lesson(number)
+    collection.keep("{number}", if number == 5 { flawed } else { flawless })
+  }
+
+  expect collection.suggestion() == :lesson(5)
+  collection.keep("5", flawless)
+  expect collection.suggestion() is none
+}

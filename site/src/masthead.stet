@@ -1,0 +1,27 @@
+// The bar along the top of the page.
+import icons { Icon }
+import ./game
+
+pub view Masthead() {
+  <header id="top" class="masthead">
+    <h1><a href="/">"Seeds in the Flask"</a></h1>
+    <nav>
+      <button class="ghost" on.click={game.open_daily()}>
+        <Icon name={icons.calendar}/><span>"Daily"</span>
+      </button>
+      <button class="ghost" on.click={game.open_wild()}>
+        <Icon name={icons.dices}/><span>"Wild"</span>
+      </button>
+      <button
+        class="ghost"
+        on.click={
+          game.pause()
+          Window.scroll_to("cabinet")
+        }
+      >
+        <Icon name={icons.layout_grid}/>
+        <span>"Cabinet"</span>
+      </button>
+    </nav>
+  </header>
+}

@@ -1,0 +1,9 @@
+.welcome { display: grid; gap: 1rem; }
+.gems { display: flex; gap: 0.4rem; }
+.gems :global(svg) { width: 2.25rem; height: 2.25rem; }
+
+h2 { margin: 0; font: 400 2.7rem/1.08 var(--font-heading); }
+p { margin: 0; color: var(--soft); font-size: 1.05rem; }
+.unknown { color: var(--alarm); }
+button { margin-top: 0.6rem; }
+small { color: var(--soft); text-align: center; }

@@ -1,0 +1,57 @@
+import test_tabs { css, open_blank_tab, role, wait }
+import ./helpers { open_page, open_with_slabs, seed_states, the_flask }
+
+with test_tabs
+
+test "Play, Space and a click on the flask all open the first lesson, and drop nothing" {
+  set_time_limit(120s)
+  tab = open_page("/")
+  match each(0..3) {
+    0 => tab.click("Play")
+    1 => tab.press("space")
+    else => tab.click(the_flask())
+  }
+
+  expect tab.address() == "/?flask=1" and seed_states(tab) == ["Ruby, next", "Sapphire, waiting"]
+  expect tab.is_focused("Drop the ruby")
+  tab.back()
+  expect tab.is_visible("Play")
+}
+
+test "the demonstration on the first screen adds nothing to the cabinet" {
+  set_time_limit(120s)
+  tab = open_page("/")
+  wait(22s)
+  expect tab.count(css(".tile canvas")) == 0 and tab.is_visible("Play")
+}
+
+test "someone who comes back is offered their next lesson" {
+  tab = open_with_slabs("/", [:lesson(1), :lesson(2)])
+  tab.click("Carry on with Three Corners")
+  expect tab.address() == "/?flask=3"
+}
+
+test "a broken link leads to the first screen, which says so" {
+  tab = open_page("/?flask=13")
+  expect tab.texts(role(:alert)) == ["That link doesn't lead to a flask."]
+  tab.click("Seeds in the Flask")
+  expect tab.count(role(:alert)) == 0 and tab.is_visible("Play")
+}
+
+test "the daily flask goes by the player's own date" {
+  // The tests' clock starts at 09:00 UTC on 1 March.
+  tab = open_blank_tab()
+  tab.set_time_zone("Pacific/Honolulu")
+  tab.visit("/")
+  tab.click("Daily")
+  expect tab.address() == "/?flask=2027-02-28" and tab.is_visible("28 February 2027")
+}
+
+test "Wild gives a new flask each time" {
+  set_time_limit(120s)
+  tab = open_page("/")
+  tab.click("Wild")
+  first = tab.address()
+  tab.click("Wild")
+  expect first.starts_with("/?flask=wild-") and tab.address() != first
+}
