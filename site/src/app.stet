@@ -1,8 +1,9 @@
 // Seeds in the Flask. The rules are in rules/, the drawing is in paint/, and the state is in
 // game.stet.
 import widgets/toasts
-import ./controls { press_by_key }
 import ./game
+import ./help { Help }
+import ./keys
 import ./masthead { Masthead }
 import ./panel { Panel }
 import ./shelves { Shelves }
@@ -10,10 +11,7 @@ import ./stage { Stage }
 import ./welcome { Welcome }
 
 view Page() {
-  <div
-    class="page dark"
-    on.keydown={if event.key == " " and event.target_is_self { press_by_key(event) }}
-  >
+  <div class="page dark" on.keydown={keys.on_key(event)}>
     <Masthead/>
     <main>
       <div class="bench">
@@ -22,6 +20,7 @@ view Page() {
       </div>
       <Shelves/>
     </main>
+    <Help/>
     <toasts.ToastList/>
   </div>
 }

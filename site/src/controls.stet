@@ -2,6 +2,7 @@
 import icons { Icon }
 import ./game
 import ./gem { Gem }
+import ./keys { press_by_key }
 
 // A seed drops as the button goes down, since timing is the whole game. A click that had no pointer
 // comes from assistive technology.
@@ -26,13 +27,6 @@ pub view DropButton() {
       "Setting…"
     }
   </button>
-}
-
-// A key that's held down drops one seed, and not all of them.
-pub fn press_by_key(event: KeyEvent) {
-  event.prevent_default()
-  event.stop_propagation()
-  if not event.repeat { game.press(event.time_stamp) }
 }
 
 // After a click on one of these, Space should drop a seed and not click it again.

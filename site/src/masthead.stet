@@ -1,6 +1,7 @@
 // The bar along the top of the page.
 import icons { Icon }
 import ./game
+import ./help
 
 pub view Masthead() {
   <header id="top" class="masthead">
@@ -21,6 +22,9 @@ pub view Masthead() {
       >
         <Icon name={icons.layout_grid}/>
         <span>"Cabinet"</span>
+      </button>
+      <button class="ghost icon" aria-label="How to play" on.click={help.show()}>
+        <Icon name={icons.circle_question_mark}/>
       </button>
     </nav>
   </header>

@@ -1,0 +1,58 @@
+// How to play.
+import icons { Icon }
+import widgets/dialog
+import widgets/shortcuts
+import ./game
+import ./gem { Gem }
+import ./keys
+import ./rules/seed { Mineral, Seed }
+
+var is_open = false
+
+pub fn show() {
+  game.pause()
+  @is_open = true
+}
+
+// The dialog gives the focus back to the button that opened it, where Space would open it again.
+action close() {
+  restart if running
+
+  @is_open = false
+  await next_draw()
+  Window.focus("drop")
+}
+
+pub view Help() {
+  if @is_open {
+    <dialog.Dialog class="help" aria-label="How to play" on.close={close()}>
+      <button class="ghost icon close" aria-label="Close" on.click={close()}>
+        <Icon name={icons.x}/>
+      </button>
+      <h2>"How to play"</h2>
+      <ol>
+        <li>
+          "Click the flask, tap it or press Space to drop the next seed. Nothing grows until your first press, so you can wait for as many laps as you like."
+        </li>
+        <li>
+          "The first crystal to reach a spot keeps it, and a tie goes to the older seed. Crystals can grow round one another, but never through."
+        </li>
+        <li>"A seed that lands on a crystal is wasted."</li>
+        <li>
+          "Catch each fleck in a crystal of its own color. There's always a way to catch them all, starting in the dropper's first five seconds."
+        </li>
+      </ol>
+      <div class="reference">
+        <ul>
+          for mineral in Mineral.all {
+            <li>
+              <Gem seed={Seed { mineral }}/>
+              <span>{mineral.title} <small>{mineral.habit}</small></span>
+            </li>
+          }
+        </ul>
+        <shortcuts.Sheet commands={keys.commands}/>
+      </div>
+    </dialog.Dialog>
+  }
+}

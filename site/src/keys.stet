@@ -1,0 +1,40 @@
+// The keyboard.
+import widgets/shortcuts { Command }
+import ./game
+import ./help
+
+pub type Shortcut = restart | pause | slow | hints | next | help
+
+pub const commands: List<Command<Shortcut>> = [
+  Command { id: :restart, label: "Start over", keys: "r" },
+  Command { id: :pause, label: "Pause", keys: "p" },
+  Command { id: :slow, label: "Slow motion", keys: "s" },
+  Command { id: :hints, label: "Hints", keys: "h" },
+  Command { id: :next, label: "Next flask", keys: "n" },
+  Command { id: :help, label: "How to play", keys: "?" },
+]
+
+var listener = shortcuts.Listener()
+
+// Space is left to any button that has the focus.
+pub fn on_key(event: KeyEvent) {
+  if event.key == " " and event.target_is_self { return press_by_key(event) }
+  if event.repeat { return }
+  shortcut = @listener.press(event, commands) else return
+  match shortcut {
+    :help => help.show()
+    _ if game.is_welcome => {}
+    :restart => game.restart()
+    :pause => game.toggle_pause()
+    :slow => game.toggle_slow()
+    :hints => game.toggle_hints()
+    :next => game.go_on()
+  }
+}
+
+// A key that's held down drops one seed, and not all of them.
+pub fn press_by_key(event: KeyEvent) {
+  event.prevent_default()
+  event.stop_propagation()
+  if not event.repeat { game.press(event.time_stamp) }
+}

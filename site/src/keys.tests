@@ -1,0 +1,44 @@
+import test_tabs { role }
+import ./helpers { open_page, seed_states }
+
+with test_tabs
+
+test "each shortcut does what the help says" {
+  set_time_limit(120s)
+  tab = open_page("/?flask=2")
+  for (key, control) in [("p", "Pause"), ("s", "Slow"), ("h", "Hints")] {
+    tab.press(key)
+    expect tab.attribute(control, "aria-pressed") == "true"
+    tab.press(key)
+    expect tab.attribute(control, "aria-pressed") == "false"
+  }
+
+  tab.press("space")
+  tab.press("r")
+  expect seed_states(tab) == ["Citrine, next", "Ruby, waiting"]
+  tab.press("n")
+  expect tab.address() == "/?flask=3"
+  tab.press("?")
+  expect tab.is_visible(role(:dialog, "How to play"))
+}
+
+test "Space on another button presses that button, and drops nothing" {
+  tab = open_page("/?flask=2")
+  tab.press_in("Hints", "space")
+  expect tab.attribute("Hints", "aria-pressed") == "true" and seed_states(tab)[0] == "Citrine, next"
+}
+
+test "the help pauses the game, and Space carries on once it's closed" {
+  tab = open_page("/?flask=2")
+  tab.click("How to play")
+  tab.press("escape")
+  expect tab.is_visible("Paused")
+  tab.press("space")
+  expect not tab.is_visible("Paused") and tab.count(role(:dialog)) == 0
+}
+
+test "the game's shortcuts do nothing on the first screen" {
+  tab = open_page("/")
+  for key in ["r", "p", "n"] { tab.press(key) }
+  expect tab.address() == "/" and not tab.is_visible("Paused")
+}
