@@ -29,13 +29,8 @@ pub view DropButton() {
   </button>
 }
 
-// After a click on one of these, Space should drop a seed and not click it again.
 pub view Controls() {
-  <div
-    class="controls"
-    role="presentation"
-    on.click={if event.click_count > 0 { Window.focus("drop") }}
-  >
+  <div class="controls" role="presentation" on.click={game.reclaim_space_key(event)}>
     <Control icon={icons.rotate_ccw} label="Start over" on.click={game.restart()}/>
     <Control
       icon={icons.pause}

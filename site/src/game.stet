@@ -77,6 +77,11 @@ fn begin() {
   Window.focus("drop")
 }
 
+// After a real click on some other button, Space should drop a seed and not click that again.
+pub fn reclaim_space_key(click: PointerEvent) {
+  if click.click_count > 0 { Window.focus("drop") }
+}
+
 pub fn open(level: Level) {
   if @opened_level == level { restart() } else { router.push("?flask={level.slug()}") }
   Window.scroll_to("top")

@@ -2,8 +2,9 @@
 import widgets/shortcuts { Command }
 import ./game
 import ./help
+import ./sounds
 
-pub type Shortcut = restart | pause | slow | hints | next | help
+pub type Shortcut = restart | pause | slow | hints | next | mute | help
 
 pub const commands: List<Command<Shortcut>> = [
   Command { id: :restart, label: "Start over", keys: "r" },
@@ -11,6 +12,7 @@ pub const commands: List<Command<Shortcut>> = [
   Command { id: :slow, label: "Slow motion", keys: "s" },
   Command { id: :hints, label: "Hints", keys: "h" },
   Command { id: :next, label: "Next flask", keys: "n" },
+  Command { id: :mute, label: "Sound on or off", keys: "m" },
   Command { id: :help, label: "How to play", keys: "?" },
 ]
 
@@ -23,6 +25,7 @@ pub fn on_key(event: KeyEvent) {
   shortcut = @listener.press(event, commands) else return
   match shortcut {
     :help => help.show()
+    :mute => sounds.toggle()
     _ if game.is_welcome => {}
     :restart => game.restart()
     :pause => game.toggle_pause()

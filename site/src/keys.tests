@@ -42,3 +42,15 @@ test "the game's shortcuts do nothing on the first screen" {
   for key in ["r", "p", "n"] { tab.press(key) }
   expect tab.address() == "/" and not tab.is_visible("Paused")
 }
+
+test "the sound stays off after a reload, until M turns it on" {
+  set_time_limit(120s)
+  tab = open_page("/?flask=2")
+  tab.click("Turn sound off")
+  tab.press("space")
+  expect seed_states(tab)[0] == "Citrine, dropped"
+  tab.reload()
+  expect tab.is_visible("Turn sound on")
+  tab.press("m")
+  expect tab.is_visible("Turn sound off")
+}

@@ -2,6 +2,7 @@
 import icons { Icon }
 import ./game
 import ./help
+import ./sounds
 
 pub view Masthead() {
   <header id="top" class="masthead">
@@ -22,6 +23,16 @@ pub view Masthead() {
       >
         <Icon name={icons.layout_grid}/>
         <span>"Cabinet"</span>
+      </button>
+      <button
+        class="ghost icon"
+        aria-label={if sounds.is_on { "Turn sound off" } else { "Turn sound on" }}
+        on.click={
+          sounds.toggle()
+          game.reclaim_space_key(event)
+        }
+      >
+        <Icon name={if sounds.is_on { icons.volume_2 } else { icons.volume_x }}/>
       </button>
       <button class="ghost icon" aria-label="How to play" on.click={help.show()}>
         <Icon name={icons.circle_question_mark}/>

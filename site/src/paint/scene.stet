@@ -3,6 +3,7 @@ import ../rules/session { Session }
 import ./crystals
 import ./dish
 import ./dropper
+import ./effects
 import ./flecks { paint_flecks }
 import ./marks
 import ./tools { Pen }
@@ -20,6 +21,7 @@ pub fn paint_scene(pen: Pen, session: Session, shows_hints: Bool, seconds: F64) 
   }
 
   paint_flecks(pen, session.puzzle.flecks, round.flask, seconds)
+  effects.paint_effects(pen, session)
   dish.paint_glass(pen)
   if round.next_seed() is some(seed) {
     dropper.paint_aim(pen, seed, dropper.position(route, session.dropper_time()))

@@ -14,6 +14,8 @@ pub type Session {
   pub readonly round: Round,
   // How far it is to the round's next tick, from 0 to 1.
   pub readonly fraction: F64 = 0.0,
+  // The dropper's clock when the flask turned solid.
+  pub readonly ended_at: Int? = none,
   // In a demonstration, the solution does the pressing.
   pub readonly is_demo: Bool = false,
   // Where the player dropped seeds before starting over.
@@ -32,6 +34,7 @@ pub fn Session.restart(edit self, is_demo: Bool = false) {
   @is_demo = is_demo
   @round = Round(@puzzle.setup)
   @fraction = 0.0
+  @ended_at = none
 }
 
 pub fn Session.press(edit self) {
@@ -45,6 +48,7 @@ pub fn Session.advance(edit self, seconds: F64) {
     @fraction -= 1.0
     @round.tick()
     if @is_demo and @puzzle.solution.has(@round.clock) { @round.press() }
+    if @ended_at is none and @round.is_over() { @ended_at = @round.clock }
   }
 }
 

@@ -1,3 +1,5 @@
+import ./round { play }
+
 test "a second is sixty ticks, at any frame rate" {
   frames = each(4, 32, 128)
   var session = Session(:lesson(1))
@@ -15,6 +17,7 @@ test "time runs faster from the last seed until the flask is solid" {
   expect session.round.clock == 210
   session.advance(30.0)
   expect session.round.is_over()
+  expect session.ended_at == play(session.puzzle.setup, [0, 60]).clock
   ended = session.round.clock
   session.advance(1.0)
   expect session.round.clock == ended + 60
