@@ -39,7 +39,25 @@ html, body { background: var(--night); }
   text-transform: uppercase;
 }
 
+button:not(.primary, .ghost, .plain) { background-color: #1d2b4b; }
+button:not(.primary, .ghost, .plain):hover, button.ghost:hover { background-color: #27385f; }
+button.ghost[aria-pressed="true"] { background-color: #1d2b4b; }
 .primary.main { height: 3.4rem; font-size: 1.1rem; }
 
 dialog { border: 1px solid var(--line); background: #0e1730; }
 dialog .close { position: absolute; top: 0.75rem; right: 0.75rem; }
+
+/* On an upright screen the panel goes above and below the flask. */
+@media (max-aspect-ratio: 1/1), (max-width: 34rem) {
+  :root { --masthead: 3.25rem; }
+  .bench { grid-template-columns: minmax(0, max(100dvh - 22.5rem, 18rem)); gap: 0.5rem; padding: 0 0.75rem 1rem; }
+  .page { background-position: center top; }
+  .primary.main { height: 3.1rem; }
+}
+
+/* A phone on its side. */
+@media (max-height: 32rem) and (min-aspect-ratio: 1/1) {
+  :root { --masthead: 2.75rem; }
+  .bench { align-items: start; }
+  .primary.main { height: 2.75rem; }
+}

@@ -24,7 +24,7 @@ pub view DropButton() {
       <Gem seed={seed}/>
       "Drop the {seed.mineral.name}"
     } else {
-      "Setting…"
+      "Crystallizing…"
     }
   </button>
 }

@@ -47,7 +47,7 @@ pub view Help() {
           for mineral in Mineral.all {
             <li>
               <Gem seed={Seed { mineral }}/>
-              <span>{mineral.title} <small>{mineral.habit}</small></span>
+              <span>"{mineral.title} " <small>{mineral.habit}</small></span>
             </li>
           }
         </ul>

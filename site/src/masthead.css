@@ -14,3 +14,12 @@ h1 a { color: inherit; text-decoration: none; }
 
 nav { display: flex; gap: 0.15rem; }
 nav button { color: var(--soft); font-weight: 400; }
+
+/* On a phone the buttons show only their icons, and keep their words for screen readers. */
+@media (max-width: 42rem) {
+  .masthead { padding: 0 0.4rem 0 0.75rem; }
+  h1 { font-size: 1.05rem; }
+  nav { gap: 0; }
+  nav button { width: clamp(2rem, 10.5vw, 2.6rem); min-width: 0; padding: 0; }
+  nav span { position: absolute; width: 1px; overflow: hidden; clip-path: inset(50%); }
+}

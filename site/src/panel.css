@@ -3,6 +3,8 @@
 h2 { margin: 0.15rem 0 0.4rem; font: 400 2.4rem/1.1 var(--font-heading); }
 .advice { margin: 0; color: var(--soft); font-size: 1rem; }
 
+.standing { display: grid; gap: inherit; }
+
 .seeds ol { display: flex; gap: 0.35rem; margin: 0.5rem 0 0; padding: 0; list-style: none; }
 
 .seeds li {
@@ -43,3 +45,28 @@ h2 { margin: 0.15rem 0 0.4rem; font: 400 2.4rem/1.1 var(--font-heading); }
 
 /* This has room for the verdict too, so that nothing jumps when it appears. */
 .actions { display: grid; gap: 0.6rem; align-content: start; min-height: 13.5rem; }
+
+@media (max-height: 44rem) {
+  .panel { gap: 0.9rem; }
+  h2 { font-size: 1.9rem; }
+}
+
+/* Where there's little room, the seeds and the score share a row. */
+@media (max-aspect-ratio: 1/1), (max-width: 34rem), (max-height: 32rem) {
+  .panel { gap: 0.5rem; }
+  h2 { margin: 0; font-size: 1.6rem; }
+  .advice { font-size: 0.88rem; line-height: 1.35; }
+  .standing { grid-template-columns: 1fr auto; align-items: center; gap: 0.5rem; }
+  .standing h3, .pips { display: none; }
+  .seeds ol { gap: 0.15rem; margin: 0; }
+  .seeds li { flex-basis: 2.6rem; padding: 0.15rem; border-radius: 0.5rem; }
+  .flecks p { min-width: 7rem; font-size: 0.85rem; line-height: 1.1; text-align: right; }
+  .flecks b { font-size: 1.4rem; }
+  .actions { gap: 0.5rem; min-height: 0; }
+}
+
+@media (max-aspect-ratio: 1/1), (max-width: 34rem) {
+  .panel { display: contents; }
+  hgroup { order: -1; text-align: center; }
+  .standing { min-height: 2.6rem; }
+}

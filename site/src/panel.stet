@@ -14,8 +14,10 @@ pub view Panel() {
       <h2>{@level.title()}</h2>
       <p class="advice">{@level.advice()}</p>
     </hgroup>
-    <Seeds/>
-    <Flecks/>
+    <div class="standing">
+      <Seeds/>
+      <Flecks/>
+    </div>
     <div class="actions">
       if game.is_over {
         <Verdict/>

@@ -23,7 +23,15 @@ ul {
 
 li { position: relative; margin: 0; }
 
-.tile { display: grid; justify-items: center; gap: 0; width: 100%; padding: 0.25rem; text-align: center; }
+.tile {
+  display: grid;
+  grid-template-columns: 100%;
+  gap: 0;
+  width: 100%;
+  padding: 0.25rem;
+  text-align: center;
+}
+
 .tile > :first-child { transition: scale 0.2s; }
 .tile:hover > :first-child { scale: 1.04; }
 .tile :global(canvas) { display: block; width: 100%; height: auto; }

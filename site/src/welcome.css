@@ -7,3 +7,10 @@ p { margin: 0; color: var(--soft); font-size: 1.05rem; }
 .unknown { color: var(--alarm); }
 button { margin-top: 0.6rem; }
 small { color: var(--soft); text-align: center; }
+
+@media (max-aspect-ratio: 1/1), (max-width: 34rem), (max-height: 32rem) {
+  .welcome { gap: 0.6rem; padding: 0 0.5rem; text-align: center; }
+  .gems { display: none; }
+  h2 { font-size: 1.8rem; }
+  p { font-size: 0.95rem; }
+}

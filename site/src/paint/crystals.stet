@@ -36,8 +36,8 @@ fn path_of(outline: Outline) -> Path2D {
 
 // Crystals are painted over this, so it only shows along a front that's still growing.
 fn paint_halo(pen: Pen, crystal: Crystal, edge: Path2D) {
-  for width in [4.5, 2.6, 1.2] {
-    stroke(pen, edge, tint(crystal.seed.mineral, 65.0, 0.1), width)
+  for width in [4.4, 3.2, 2.1, 1.1] {
+    stroke(pen, edge, tint(crystal.seed.mineral, 65.0, 0.06), width)
   }
 }
 

@@ -19,7 +19,7 @@ pub fn position(route: Route, time: F64) -> Point {
 }
 
 pub fn paint_route(pen: Pen, route: Route, clock: Int) {
-  stroke(pen, polygon(route.points), "rgb(170 205 255 / 0.2)", 0.22)
+  stroke(pen, polygon(route.points), "rgb(170 205 255 / 0.28)", 0.26)
   for tick in clock.round_up(bead_step)..clock + look_ahead by bead_step {
     nearness = 1.0 - F64(tick - clock) / F64(look_ahead)
     fill(pen, circle(route.point_at(tick), 0.2 + 0.22 * nearness), white(0.9 * nearness))
