@@ -9,8 +9,8 @@ import ./rules/session { Session }
 const longest_frame_ms = 250.0
 
 // The first screen demonstrates this flask, and joins it this many seconds in.
-const showcase = Level.wild(7)
-const showcase_lead = 8.0
+const showcase = Level.wild(3)
+const showcase_lead = 9.0
 
 live requested = router.query("flask").map(slug => Level.from_slug(slug))
 live chosen_level = @requested else none

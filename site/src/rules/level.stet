@@ -21,13 +21,13 @@ const lessons: [Lesson; lesson_count] = [
   Lesson {
     title: "First Frost",
     advice: "Drop each seed as the dropper passes through its ring.",
-    number: 102,
+    number: 107,
     recipe: Recipe { minerals: [:ruby, :sapphire], flecks_per_seed: 3, slack: 24, speed: 20.0 },
   },
   Lesson {
     title: "Head Start",
     advice: "The first crystal grows while you wait to drop the second.",
-    number: 202,
+    number: 210,
     recipe: Recipe { minerals: [:citrine, :ruby], flecks_per_seed: 5, slack: 20, speed: 22.0 },
   },
   Lesson {
@@ -44,7 +44,7 @@ const lessons: [Lesson; lesson_count] = [
   Lesson {
     title: "The Blade",
     advice: "An emerald shoots along its length, and walls off whatever is behind it.",
-    number: 401,
+    number: 407,
     recipe: Recipe {
       minerals: [:ruby, :emerald, :citrine],
       flecks_per_seed: 4,
@@ -55,7 +55,7 @@ const lessons: [Lesson; lesson_count] = [
   Lesson {
     title: "Kite Weather",
     advice: "An amethyst races toward its long point, so drop it well behind its flecks.",
-    number: 502,
+    number: 505,
     recipe: Recipe {
       minerals: [:amethyst, :sapphire, :citrine],
       flecks_per_seed: 4,
@@ -66,7 +66,7 @@ const lessons: [Lesson; lesson_count] = [
   Lesson {
     title: "Twins",
     advice: "A fleck only cares about color. Either ruby will do.",
-    number: 607,
+    number: 605,
     recipe: Recipe {
       minerals: [:ruby, :sapphire, :ruby, :emerald],
       flecks_per_seed: 3,
@@ -77,7 +77,7 @@ const lessons: [Lesson; lesson_count] = [
   Lesson {
     title: "Stained Glass",
     advice: "Lost a fleck to the next crystal along? Drop that one a little later.",
-    number: 701,
+    number: 707,
     recipe: Recipe {
       minerals: [:citrine, :amethyst, :emerald, :sapphire],
       flecks_per_seed: 4,
@@ -88,7 +88,7 @@ const lessons: [Lesson; lesson_count] = [
   Lesson {
     title: "Crossed Swords",
     advice: "When two blades meet, the one that got there first keeps going.",
-    number: 800,
+    number: 805,
     recipe: Recipe {
       minerals: [:emerald, :ruby, :emerald, :amethyst],
       flecks_per_seed: 4,
@@ -99,7 +99,7 @@ const lessons: [Lesson; lesson_count] = [
   Lesson {
     title: "Full Spectrum",
     advice: "Leave some liquid for the last seed to land in.",
-    number: 900,
+    number: 902,
     recipe: Recipe {
       minerals: [:amethyst, :sapphire, :emerald, :citrine, :ruby],
       flecks_per_seed: 3,
@@ -110,7 +110,7 @@ const lessons: [Lesson; lesson_count] = [
   Lesson {
     title: "Geode",
     advice: "The crosses on the path show where you dropped last time.",
-    number: 1000,
+    number: 1010,
     recipe: Recipe {
       minerals: [:amethyst, :citrine, :amethyst, :ruby, :sapphire],
       flecks_per_seed: 4,
@@ -121,7 +121,7 @@ const lessons: [Lesson; lesson_count] = [
   Lesson {
     title: "Hoarfrost",
     advice: "Find the rhythm first, and then mend one press at a time.",
-    number: 1100,
+    number: 1109,
     recipe: Recipe {
       minerals: [:sapphire, :emerald, :citrine, :ruby, :amethyst, :sapphire],
       flecks_per_seed: 3,
@@ -132,7 +132,7 @@ const lessons: [Lesson; lesson_count] = [
   Lesson {
     title: "Rose Window",
     advice: "Seven seeds, and very little room. Good luck.",
-    number: 1200,
+    number: 1203,
     recipe: Recipe {
       minerals: [:ruby, :citrine, :emerald, :sapphire, :amethyst, :ruby, :citrine],
       flecks_per_seed: 3,

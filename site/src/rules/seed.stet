@@ -21,7 +21,7 @@ table paces(mineral: Mineral) -> [Pace; 6] {
   :citrine  => [8, 16, 8, 16, 8, 16]
   :sapphire => [9, 9, 18, 9, 9, 18]
   :emerald  => [6, 18, 18, 6, 18, 18]
-  :amethyst => [6, 13, 26, 13, 26, 13]
+  :amethyst => [6, 12, 30, 18, 30, 12]
 }
 
 pub data Seed { mineral: Mineral, facing: Direction = 0 }
