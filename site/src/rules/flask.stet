@@ -26,6 +26,10 @@ pub type Flask {
   pending: List<Cell>,
 }
   claim is_in_order(@arrivals, @pending, @crystals, @now)
+  // A crystal with a lower number is at least as old.
+  claim every i, crystal in @crystals {
+    crystal.born <= @now and every older in 0..i { @crystals[older].born <= crystal.born }
+  }
   // Each cell goes to the first crystal that reaches it, and a tie goes to the older seed.
   claim every cell in 0..cell_count {
     if is_reached(@arrivals[cell], @now) { has_spread(@arrivals, @crystals, cell, 6) }
@@ -33,6 +37,12 @@ pub type Flask {
   // A solid cell belongs to its crystal for good.
   claim every method {
     @now >= (old self).now and keeps_solid_cells((old self).arrivals, @arrivals, (old self).now)
+  }
+  // So a fleck that has been caught is never lost again, and one that's lost is never caught.
+  claim every method {
+    every cell in 0..cell_count {
+      if (old self).mineral_at(cell) is some(mineral) { @mineral_at(cell) == mineral }
+    }
   }
 
 spec fn is_reached(arrival: Arrival?, now: Int) -> Bool { arrival is some(a) and a.tick <= now }
@@ -96,6 +106,8 @@ pub fn Flask.new() -> Flask {
 
 // The number of the crystal that a cell belongs to, or none while it's liquid.
 pub fn Flask.owner(self, cell: Cell) -> Size? {
+  claim result == (if is_reached(@arrivals[cell], @now) { @arrivals[cell]?.crystal } else { none })
+
   arrival = try @arrivals[cell]
   if arrival.tick <= @now { arrival.crystal } else { none }
 }

@@ -22,9 +22,13 @@ pub type Round {
   claim every i, drop in @drops {
     drop.seed == @setup.seeds[i] and drop.cell == @setup.route.cell_at(drop.tick)
   }
-  // Every crystal grew from one of those seeds, in the place where it landed.
+  // Every crystal grew from one of those seeds, where and when it landed.
   claim every crystal in @flask.crystals {
-    any drop in @drops { drop.seed == crystal.seed and drop.cell == crystal.origin }
+    any drop in @drops {
+      drop.seed == crystal.seed
+        and drop.cell == crystal.origin
+        and drop.tick - @drops[0].tick == crystal.born
+    }
   }
   // The first press starts the flask's clock.
   claim @drops.is_empty() == @flask.crystals.is_empty()
@@ -48,6 +52,12 @@ pub fn Round.press(edit self) {
   }
 
   claim @clock == old @clock
+
+  // A seed is only wasted if the cell under the dropper is already solid.
+  spec target = (old @setup).route.cell_at(old @clock)
+  claim if old @next_seed() is some(seed) and (old @flask).owner(target) is none {
+    @flask.mineral_at(target) == seed.mineral
+  }
 
   seed = @next_seed() else return
   cell = @setup.route.cell_at(@clock)

@@ -22,7 +22,7 @@ pub type Session {
   pub readonly last_try: List<Drop> = [],
 }
   // The player has the very dropper and seeds that the flecks were placed for.
-  claim @round.setup == @puzzle.setup
+  claim identical(@round.setup, @puzzle.setup)
 
 pub fn Session.new(level: Level) -> Session {
   puzzle = level.puzzle()
