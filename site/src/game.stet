@@ -137,7 +137,7 @@ fn advance(seconds: F64) {
   }
 }
 
-// A press counts from when it was made, so a slow screen doesn't make it late or early.
+// The game is first brought up to the moment of the press, so that it isn't rounded to a frame.
 pub fn press(time_stamp: F64) {
   catch_up(time_stamp)
   if @is_welcome {

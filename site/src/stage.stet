@@ -11,6 +11,7 @@ fn animate(canvas: HTMLCanvasElement) {
   loop {
     now = await Window.next_frame()
     game.catch_up(now)
+    if canvas.get_bounding_client_rect().bottom < 0.0 { continue }
     match_screen(canvas)
     pen = fresh_pen(canvas) else return
     paint_scene(pen, game.session, game.shows_hints, now / 1000.0)

@@ -42,3 +42,14 @@ test "the verdict says when seeds were left, and the last lesson leads to a wild
   tab.click("A wild flask")
   expect tab.address().starts_with("/?flask=wild-") and tab.is_visible("Wild flask")
 }
+
+test "a late press costs some flecks, and the verdict says how many" {
+  set_time_limit(120s)
+  tab = open_page("/?flask=3")
+
+  // The solution's last press is at 450.
+  press_at(tab, [290, 371, 510])
+  wait_until_solid()
+  expect score(tab) == "7 of 9 caught, 2 lost"
+  expect verdict(tab) == ["Fine", "2 flecks ended up in the wrong color."]
+}

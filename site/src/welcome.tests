@@ -1,5 +1,6 @@
 import test_tabs { css, open_blank_tab, role, wait }
-import ./helpers { open_page, open_with_slabs, seed_states, the_flask }
+import ./helpers { color_at, mineral_of, open_page, open_with_slabs, seed_states, the_flask }
+import ./rules/point { Point }
 
 with test_tabs
 
@@ -54,4 +55,15 @@ test "Wild gives a new flask each time" {
   first = tab.address()
   tab.click("Wild")
   expect first.starts_with("/?flask=wild-") and tab.address() != first
+}
+
+test "for someone who prefers less motion, the first screen is a finished slab" {
+  tab = open_blank_tab()
+  tab.set_reduced_motion(true)
+  tab.set_frame_rate(1)
+  tab.visit("/")
+  for _ in 0..2 {
+    wait(3s)
+    expect mineral_of(color_at(tab, the_flask(), Point { x: -40.0, y: 30.0 })) == :amethyst
+  }
 }

@@ -169,6 +169,7 @@ fn spread(
 
   crystal = arrivals[cell]?.crystal else panic("a solid cell has an arrival")
   for direction in 0..6 {
+    // Every front that's sent is rooted in this cell, and is listed as pending.
     invariant is_in_order(arrivals, pending, crystals, now)
     invariant only_adds_fronts(old arrivals, arrivals, now)
     invariant has_spread(arrivals, crystals, cell, direction)

@@ -18,10 +18,14 @@ test "the lessons follow one another, and then end" {
 }
 
 test "each lesson has all its flecks, and forgives any one press that's a little off" {
+  set_time_limit(120s)
   number = each(1..=lesson_count)
   recipe = lessons[number - 1].recipe
   puzzle = Level.lesson(number).puzzle()
   expect puzzle.flecks.size == recipe.minerals.size * recipe.flecks_per_seed
+
+  // The help promises a way that starts in the first five seconds.
+  expect puzzle.solution[0] <= 5 * 60
   for i in 0..puzzle.solution.size {
     for error in [-recipe.slack, -recipe.slack / 2, recipe.slack / 2, recipe.slack] {
       var presses = copy puzzle.solution
@@ -37,6 +41,7 @@ test "daily and wild flasks have flecks for every seed, and a solution that wast
   wilds = List.filled_by(34, i => "wild-{i * 3030}")
   level = Level.from_slug(each(wilds + days.map(day => Text(day)))) else panic("it's a level")
   puzzle = level.puzzle()
+  expect puzzle.solution[0] <= 5 * 60
   for seed in puzzle.setup.seeds {
     expect puzzle.flecks.count(fleck => fleck.mineral == seed.mineral) >= 2
   }

@@ -15,7 +15,8 @@ pub table Mineral | title: Str | habit: Str {
 pub type Pace = Int where 1 <= it <= 30
 
 // A mineral's shape is nothing but its paces. Where one is the sum of the two beside it, the
-// crystal has a flat face, and where it's less, a corner.
+// crystal has a flat face, and where it's less, a corner. Kept slabs are grown again from these
+// numbers, so changing one would change people's pictures.
 table paces(mineral: Mineral) -> [Pace; 6] {
   :ruby     => [12, 12, 12, 12, 12, 12]
   :citrine  => [8, 16, 8, 16, 8, 16]
