@@ -3,6 +3,7 @@ import ./helpers { color_at, mineral_of, open_page, press_at, the_flask, wait_un
 import ./rules/lattice
 import ./rules/level { Level }
 import ./rules/point { Point }
+import ./rules/seed { Mineral }
 
 with test_tabs
 
@@ -38,4 +39,64 @@ test "the dot under the dropper is where a seed would land" {
   tab.press("p")
   wait(250ms)
   expect is_white(tab, route.point_at(240)) and not is_white(tab, route.point_at(232))
+}
+
+// Unlike press_at, which aims between two ticks, this can land exactly on one.
+fn press_after(tab: BrowserTab, delay: Duration) {
+  wait(delay)
+  tab.press("space")
+}
+
+// What's painted this far toward each corner of a lesson's crystal, from the seed that fell at
+// `tick`.
+fn toward_corners(
+  tab: BrowserTab,
+  level: Level,
+  seed: Size,
+  tick: Int,
+  cells: F64,
+) -> List<Mineral?> {
+  setup = level.puzzle().setup
+  origin = lattice.center(setup.route.cell_at(tick))
+  setup.seeds[seed].corners().map(corner => {
+    mineral_of(color_at(tab, the_flask(), origin + lattice.headings[corner] * cells))
+  })
+}
+
+test "a citrine is a whole triangle on the very tick that its corners reach a cell, and just after" {
+  set_time_limit(120s)
+  tab = open_page("/?flask=7")
+  press_after(tab, 2s)
+  wait(each(2s, 2005ms))
+  expect toward_corners(tab, :lesson(7), 0, 120, 13.0) == [:citrine, :citrine, :citrine]
+  expect toward_corners(tab, :lesson(7), 0, 120, 17.0) == [none, none, none]
+}
+
+test "a crystal stays whole while the game is paused" {
+  set_time_limit(120s)
+  tab = open_page("/?flask=7")
+  press_after(tab, 2s)
+  wait(2s)
+  tab.click("Pause")
+  wait(1s)
+  expect toward_corners(tab, :lesson(7), 0, 120, 13.0) == [:citrine, :citrine, :citrine]
+  expect toward_corners(tab, :lesson(7), 0, 120, 17.0) == [none, none, none]
+}
+
+test "a growing ruby is painted with all six corners" {
+  set_time_limit(120s)
+  tab = open_page("/?flask=1")
+  press_after(tab, 2s)
+  wait(3s)
+  expect toward_corners(tab, :lesson(1), 0, 120, 13.0) == List.filled(6, some(Mineral.ruby))
+  expect toward_corners(tab, :lesson(1), 0, 120, 17.0) == List.filled(6, none)
+}
+
+test "a growing sapphire is painted with all four corners, among other crystals" {
+  set_time_limit(120s)
+  tab = open_page("/?flask=9")
+  for delay in [3s, 2s, 2s] { press_after(tab, delay) }
+  wait(1s)
+  expect toward_corners(tab, :lesson(9), 1, 300, 18.0) == List.filled(4, some(Mineral.sapphire))
+  expect toward_corners(tab, :lesson(9), 1, 300, 22.0) == List.filled(4, none)
 }
