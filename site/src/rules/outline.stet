@@ -45,11 +45,13 @@ fn trace_loop(flask: Flask, time: F64, start: Cell, edit traced: Set<Cell>) -> L
 }
 
 // Most of an outline is flat faces, which are far quicker to paint as one line each.
+// A point is only left out if the next can stand in for it, as several may be in one place. So the
+// first is always kept, to stand in for the last.
 fn without_straight_runs(points: [Point]) -> List<Point> {
-  var kept = List<Point>()
-  for i, point in points {
-    from = kept.last() else points[points.size - 1]
-    (before, after) = (point - from, points[(i + 1) % points.size] - point)
+  var kept: List<Point> = [points[0]]
+  for i in 1..points.size {
+    point = points[i]
+    (before, after) = (point - kept[kept.size - 1], points[(i + 1) % points.size] - point)
     if (before.x * after.y - before.y * after.x).abs() > 0.000001 { kept.push(point) }
   }
 
