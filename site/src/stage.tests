@@ -100,3 +100,13 @@ test "a growing sapphire is painted with all four corners, among other crystals"
   expect toward_corners(tab, :lesson(9), 1, 300, 18.0) == List.filled(4, some(Mineral.sapphire))
   expect toward_corners(tab, :lesson(9), 1, 300, 22.0) == List.filled(4, none)
 }
+
+test "an amethyst that crosses the whole flask by its slowest face is painted up to the wall" {
+  set_time_limit(120s)
+  tab = open_page("/?flask=wild-6")
+
+  // It lands as near the wall as the dropper goes, and the other seeds are wasted on it.
+  press_at(tab, [333, 333, 333, 333, 333])
+  wait(26s)
+  expect mineral_of(color_at(tab, the_flask(), Point { x: 34.2, y: 46.1 })) == :amethyst
+}
