@@ -12,13 +12,13 @@ import ./tools { Pen, add_polygon, circle, fill, glow, ink, polygon, shape, stro
 // The light comes from the upper left.
 const toward_light = Point { x: -0.6, y: -0.8 }
 
-// Even the slowest face has crossed the flask in this many ticks.
-const lifetime = 3200.0
+// Crystals are painted a little way under the glass.
+const painted_radius = dish.radius + 0.5
 
 // `time` is on the flask's clock.
 pub fn paint_crystals(pen: Pen, flask: Flask, time: F64) {
   pen.save()
-  pen.clip(circle(Point {}, dish.radius + 0.5), :nonzero)
+  pen.clip(circle(Point {}, painted_radius), :nonzero)
   edges = outlines(flask, time).map(path_of)
   for i, crystal in flask.crystals {
     if not flask.is_solid() { paint_halo(pen, crystal, edges[i]) }
@@ -56,15 +56,33 @@ fn paint_crystal(pen: Pen, crystal: Crystal, edge: Path2D, time: F64) {
   pen.restore()
 }
 
+// The ticks until the last of a crystal's faces would have crossed the dish.
+fn lifetime(crystal: Crystal) -> F64 {
+  origin = lattice.center(crystal.origin)
+  velocities = shape(crystal.seed, Point {}, 1.0)
+  var longest = 0.0
+  for i, velocity in velocities {
+    outward = normal(velocity, velocities[(i + 1) % velocities.size])
+    longest = max(longest, (painted_radius - origin.dot(outward)) / velocity.dot(outward))
+  }
+
+  longest
+}
+
+// The way that the face between a corner and the next is turned.
+fn normal(corner: Point, next: Point) -> Point {
+  Point { x: next.y - corner.y, y: corner.x - next.x } / corner.distance_to(next)
+}
+
 // Each face is a wedge from the seed, and is lighter the more it's turned toward the light.
 fn paint_facets(pen: Pen, crystal: Crystal) {
   origin = lattice.center(crystal.origin)
   mineral = crystal.seed.mineral
-  corners = shape(crystal.seed, origin, lifetime)
+  corners = shape(crystal.seed, origin, lifetime(crystal))
   for i, corner in corners {
     next = corners[(i + 1) % corners.size]
-    outward = Point { x: next.y - corner.y, y: corner.x - next.x } / corner.distance_to(next)
-    lightness = 47.0 + 13.0 * (outward.x * toward_light.x + outward.y * toward_light.y)
+    outward = normal(corner, next)
+    lightness = 47.0 + 13.0 * outward.dot(toward_light)
     far = origin + outward * 60.0
     shading = pen.create_linear_gradient(origin.x, origin.y, far.x, far.y)
     shading.add_color_stop(0, tint(mineral, lightness + 14.0))
@@ -80,8 +98,9 @@ fn paint_facets(pen: Pen, crystal: Crystal) {
 fn paint_bands(pen: Pen, crystal: Crystal, age: F64) {
   origin = lattice.center(crystal.origin)
   (light, dark, lines) = (Path2D(), Path2D(), Path2D())
+  end = min(age, lifetime(crystal))
   var rng = random.new(crystal.origin), ticks = 20.0
-  while ticks < min(age, lifetime) {
+  while ticks < end {
     width = 6.0 + 46.0 * rng.float() * rng.float()
     inner = shape(crystal.seed, origin, ticks)
     band = if rng.chance(0.5) { light } else { dark }
@@ -100,7 +119,7 @@ fn paint_bands(pen: Pen, crystal: Crystal, age: F64) {
 fn paint_ridges(pen: Pen, crystal: Crystal) {
   origin = lattice.center(crystal.origin)
   ridges = Path2D()
-  for corner in shape(crystal.seed, origin, lifetime) {
+  for corner in shape(crystal.seed, origin, lifetime(crystal)) {
     ridges.move_to(origin.x, origin.y)
     ridges.line_to(corner.x, corner.y)
   }

@@ -43,8 +43,7 @@ fn Outline.touches(self, point: Point) -> Bool {
   for points in @loops {
     for i, a in points {
       b = points[(i + 1) % points.size]
-      (side, offset) = (b - a, point - a)
-      along = (offset.x * side.x + offset.y * side.y) / max(side.length().powi(2), 1e-18)
+      along = (point - a).dot(b - a) / max((b - a).dot(b - a), 1e-18)
       if a.toward(b, along.clamp(0.0, 1.0)).distance_to(point) < 0.01 { return true }
     }
   }

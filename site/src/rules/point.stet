@@ -8,6 +8,8 @@ pub fn Point.polar(length: F64, angle: F64) -> Point {
 
 pub fn Point.length(self) -> F64 { (@x * @x + @y * @y).sqrt() }
 
+pub fn Point.dot(self, other: Point) -> F64 { @x * other.x + @y * other.y }
+
 pub fn Point.distance_to(self, other: Point) -> F64 { (other - self).length() }
 
 // The point that's this fraction of the way to the other.
