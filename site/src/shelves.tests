@@ -1,6 +1,7 @@
 import test_tabs { BrowserTab, css, wait }
 import ./helpers { color_at, mineral_of, open_page, press_at, seed_states, solve, wait_until_solid }
 import ./rules/level { Level }
+import ./rules/pins { old_cabinet }
 import ./rules/point { Point }
 
 with test_tabs
@@ -76,4 +77,13 @@ test "a damaged cabinet doesn't stop the game" {
   tab.reload()
   tab.press("space")
   expect tiles(tab)[0] == "Still liquid" and seed_states(tab)[0] == "Ruby, dropped"
+}
+
+test "a cabinet that an earlier release saved still opens" {
+  tab = open_page("/?flask=1")
+  tab.store(:local, "cabinet", old_cabinet)
+  tab.reload()
+  expect tiles(tab).filter(text => text != "Still liquid")
+    == ["Cloudy · 3 of 6 flecks", "Cloudy · 3 of 21 flecks", "Fine · 17 of 20 flecks"]
+  expect tab.texts(css(".tile .title"))[12] == "No. 6"
 }
