@@ -1,6 +1,6 @@
 // The finished slabs that the player keeps.
 import json { Json }
-import ./flask { Crystal, Flask }
+import ./flask { Crystal, Flask, longest_growth }
 import ./grade { Grade }
 import ./lattice
 import ./level { Level, all_lessons }
@@ -18,13 +18,22 @@ pub fn Slab.grade(self) -> Grade { Grade.of(@caught, @flecks.size) }
 pub fn Slab.summary(self) -> Text { "{@grade().title} · {@caught} of {@flecks.size} flecks" }
 
 pub fn Slab.regrown(self) -> Flask {
+  // Even one that was edited by hand finishes growing.
+  claim terminates
+  claim result.is_solid() == not @crystals.is_empty()
+
   var flask = Flask()
   for crystal in @crystals {
     while flask.is_growing() and flask.now < crystal.born { flask.grow() }
     _ = flask.drop(crystal.seed, crystal.origin)
   }
 
-  while flask.is_growing() { flask.grow() }
+  while flask.is_growing() {
+    decreases longest_growth - flask.now
+
+    flask.grow()
+  }
+
   flask
 }
 

@@ -1,8 +1,14 @@
 // How crystals grow. A cell that turns solid sends its crystal's front toward each neighbor, and
 // every cell keeps the earliest front that's sent its way.
 import json { Json }
-import ./lattice { Cell, Direction, cell_count, neighbor }
-import ./seed { Mineral, Seed }
+import ./lattice { Cell, Direction, cell_count, is_inside, neighbor }
+import ./seed { Mineral, Seed, slowest_pace }
+
+part proofs/setting
+
+// Any flask is solid this many ticks after its first seed lands, which is 69 seconds. That's long
+// enough for the slowest front to go to the middle, and from there to the wall.
+pub const longest_growth = 2 * lattice.most_steps * slowest_pace
 
 // A seed that landed in liquid, at the tick `born`.
 pub data Crystal { seed: Seed, origin: Cell, born: Int }
@@ -29,6 +35,12 @@ pub type Flask {
   // A crystal with a lower number is at least as old.
   claim every i, crystal in @crystals {
     crystal.born <= @now and every older in 0..i { @crystals[older].born <= crystal.born }
+  }
+  claim if @crystals.first() is some(first) { first.born == 0 } else { @now == 0 }
+  // Every crystal has the cell that its seed landed on.
+  claim every i, crystal in @crystals {
+    is_inside(crystal.origin)
+      and @arrivals[crystal.origin] == Arrival { tick: crystal.born, crystal: i, source: :landing }
   }
   // Each cell goes to the first crystal that reaches it, and a tie goes to the older seed.
   claim every cell in 0..cell_count {
@@ -114,12 +126,24 @@ pub fn Flask.owner(self, cell: Cell) -> Size? {
 
 pub fn Flask.mineral_at(self, cell: Cell) -> Mineral? { @crystals[try @owner(cell)].seed.mineral }
 
-pub fn Flask.is_growing(self) -> Bool { not @pending.is_empty() }
+pub fn Flask.is_growing(self) -> Bool {
+  claim result == (not @crystals.is_empty() and not @is_solid())
+  claim if result { 0 <= @now < longest_growth } by { stops_growing(self) }
 
-pub fn Flask.is_solid(self) -> Bool { not @crystals.is_empty() and @pending.is_empty() }
+  not @pending.is_empty()
+}
+
+pub fn Flask.is_solid(self) -> Bool {
+  claim result == every cell in 0..cell_count { is_inside(cell) == (@owner(cell) is not none) } by {
+    fills_the_disc(self)
+  }
+
+  not @crystals.is_empty() and @pending.is_empty()
+}
 
 // Returns false if the seed lands on a crystal, where it can't grow.
 pub fn Flask.drop(edit self, seed: Seed, cell: Cell) -> Bool {
+  proved require is_inside(cell)
   claim result == (old @owner(cell) is none)
   claim if not result { identical(self, old self) }
   claim if result {

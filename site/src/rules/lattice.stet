@@ -62,3 +62,43 @@ pub fn cell_at(point: Point) -> Cell {
 fn numbered(coordinate: F64) -> Int {
   coordinate.floor().to_int_clamped(-half_side, half_side - 1) + half_side
 }
+
+pub const middle: Cell = half_side * side + half_side
+
+// No cell of the flask is more steps than this from its middle.
+pub const most_steps = 69
+
+pub fn steps_from_middle(cell: Cell) -> Int {
+  (column, row) = (cell % side - half_side, cell / side - half_side)
+  max((column + row).abs(), max(column.abs(), row.abs()))
+}
+
+// Whether a step in this direction gets nearer to the middle, and can be taken back.
+pub fn leads_inward(cell: Cell, direction: Direction) -> Bool {
+  next = neighbor(cell, direction) else return false
+  steps_from_middle(next) < steps_from_middle(cell) and neighbor(next, turned(direction, 3)) == cell
+}
+
+// A way toward the middle from each cell. The build checks this `where` for every cell.
+type Signposts = List<Direction>
+  where it.size == cell_count and every cell in 0..cell_count {
+    cell == middle or not is_inside(cell) or leads_inward(cell, it[cell])
+  }
+
+const signposts: Signposts = List.filled_by(cell_count, cell => first_way_inward(cell))
+
+fn first_way_inward(cell: Cell) -> Direction {
+  for direction in 0..6 {
+    if leads_inward(cell, direction) { return direction }
+  }
+
+  0
+}
+
+// The flask is all in one piece, so a crystal can get from any cell to any other.
+pub spec fn way_inward(cell: Cell) -> Direction {
+  claim if is_inside(cell) { 0 <= steps_from_middle(cell) <= most_steps }
+  claim if is_inside(cell) and cell != middle { leads_inward(cell, result) }
+
+  signposts[cell]
+}

@@ -1,5 +1,5 @@
 // One try at a flask. The player's only move is to press, so a try is just a list of ticks.
-import ./flask { Crystal, Flask }
+import ./flask { Crystal, Flask, longest_growth }
 import ./lattice { Cell }
 import ./route { Route }
 import ./seed { Seed }
@@ -74,12 +74,20 @@ pub fn Round.tick(edit self) {
 
 // How a round ends for a player who presses at these ticks.
 pub fn play(setup: Setup, presses: [Int]) -> Round {
+  claim terminates
+  claim result.drops.is_empty() or result.is_over()
+
   var round = Round(setup)
   for tick in presses {
     while round.clock < tick { round.tick() }
     round.press()
   }
 
-  while round.flask.is_growing() { round.tick() }
+  while round.flask.is_growing() {
+    decreases longest_growth - round.flask.now
+
+    round.tick()
+  }
+
   round
 }

@@ -11,12 +11,17 @@ pub const ticks_per_second = 60
 const reach = 50.0
 
 // Where the dropper is at each tick of a lap.
-pub type Route { pub readonly points: List<Point> } where @points.size > 0
+pub type Route { pub readonly points: List<Point> }
+  where @points.size > 0 and @points.all(point => lattice.is_inside(lattice.cell_at(point)))
 
 pub fn Route.lap(self) -> Int { @points.size }
 
 // The cell that a seed lands on if it's released at this tick.
-pub fn Route.cell_at(self, tick: Int) -> Cell { lattice.cell_at(@point_at(tick)) }
+pub fn Route.cell_at(self, tick: Int) -> Cell {
+  claim lattice.is_inside(result)
+
+  lattice.cell_at(@point_at(tick))
+}
 
 pub fn Route.point_at(self, tick: Int) -> Point { @points[tick.floor_mod(@lap())] }
 
@@ -38,6 +43,8 @@ pub fn Route.wandering(edit rng: Rng, speed: F64) -> Route {
   ]
 
   seconds = length_of(lap_of(arms, 360)) / speed
+
+  // allow(slow-guard): a lap is a few thousand points at most, and is checked once.
   Route { points: lap_of(arms, (seconds * F64(ticks_per_second)).to_int_clamped(1, 3600)) }
 }
 

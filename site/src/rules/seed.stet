@@ -12,7 +12,8 @@ pub table Mineral | title: Str | habit: Str {
 }
 
 // How many ticks a front takes to cross one cell.
-pub type Pace = Int where 1 <= it <= 30
+pub const slowest_pace = 30
+pub type Pace = Int where 1 <= it <= slowest_pace
 
 // A mineral's shape is nothing but its paces. Where one is the sum of the two beside it, the
 // crystal has a flat face, and where it's less, a corner. Kept slabs are grown again from these
