@@ -1,6 +1,6 @@
 // The finished slabs that the player keeps.
 import json { Json }
-import ./flask { Crystal, Flask, longest_growth }
+import ./flask { Crystal, Flask, is_behind, leaves_room, longest_growth, same_crystals_same_slab }
 import ./grade { Grade }
 import ./lattice
 import ./level { Level, all_lessons }
@@ -22,9 +22,33 @@ pub fn Slab.regrown(self) -> Flask {
   claim terminates
   claim result.is_solid() == not @crystals.is_empty()
 
+  // One that was played grows again just as it did then.
+  claim every played: Flask {
+    if played.is_solid() and played.crystals == @crystals { result.is_same_slab(played) }
+  }
+
   var flask = Flask()
-  for crystal in @crystals {
-    while flask.is_growing() and flask.now < crystal.born { flask.grow() }
+  for at, crystal in @crystals {
+    invariant every played: Flask {
+      if played.crystals == @crystals { is_behind(flask, played, at) }
+    }
+
+    while flask.is_growing() and flask.now < crystal.born {
+      invariant every played: Flask {
+        if played.crystals == @crystals { is_behind(flask, played, at) }
+      }
+
+      flask.grow()
+    }
+
+    prove every played: Flask {
+      if played.crystals == @crystals {
+        flask.now == crystal.born and flask.owner(crystal.origin) is none
+      }
+    } by {
+      leaves_room(flask, played, at)
+    }
+
     _ = flask.drop(crystal.seed, crystal.origin)
   }
 
@@ -32,6 +56,12 @@ pub fn Slab.regrown(self) -> Flask {
     decreases longest_growth - flask.now
 
     flask.grow()
+  }
+
+  prove every played: Flask {
+    if played.is_solid() and played.crystals == @crystals { flask.is_same_slab(played) }
+  } by {
+    same_crystals_same_slab(flask, played)
   }
 
   flask

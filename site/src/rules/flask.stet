@@ -4,6 +4,7 @@ import json { Json }
 import ./lattice { Cell, Direction, cell_count, is_inside, neighbor }
 import ./seed { Mineral, Seed, slowest_pace }
 
+part proofs/sameness
 part proofs/setting
 
 // Any flask is solid this many ticks after its first seed lands, which is 69 seconds. That's long
@@ -77,7 +78,7 @@ spec fn is_rooted(arrivals: [Arrival?], crystals: [Crystal], now: Int, cell: Cel
     :growth(from, direction) => neighbor(from, direction) == cell
       and arrivals[from] is some(parent)
       and parent.crystal == arrival.crystal
-      and parent.tick <= now
+      and crystal.born <= parent.tick <= now
       and arrival.tick == parent.tick + crystal.seed.pace(direction)
   }
 }
@@ -139,6 +140,32 @@ pub fn Flask.is_solid(self) -> Bool {
   }
 
   not @crystals.is_empty() and @pending.is_empty()
+}
+
+// Whether one of the first so many crystals had the cell by this tick.
+pub spec fn Flask.was_taken(self, cell: Cell, crystals: Int, tick: Int) -> Bool {
+  @arrivals[cell] is some(arrival) and arrival.tick <= tick and arrival.crystal < crystals
+}
+
+// Every cell went to the same crystal in both, at the same tick.
+pub spec fn Flask.is_same_slab(self, other: Flask) -> Bool {
+  @crystals == other.crystals and every cell in 0..cell_count {
+    @owner(cell) == other.owner(cell) and @arrivals[cell]?.tick == other.arrivals[cell]?.tick
+  }
+}
+
+// The rules above leave nothing to chance: a slab is decided by which seeds landed, where and when.
+pub proof fn same_crystals_same_slab(a: Flask, b: Flask) {
+  require a.crystals == b.crystals, a.is_solid(), b.is_solid()
+  claim a.is_same_slab(b)
+  claim every cell in 0..cell_count { a.mineral_at(cell) == b.mineral_at(cell) }
+
+  prove every cell in 0..cell_count {
+    a.owner(cell) == b.owner(cell) and a.arrivals[cell]?.tick == b.arrivals[cell]?.tick
+  } by {
+    if a.arrivals[cell] is some(x) { grows_alike(a, b, a.crystals.size, x.tick, cell) }
+    if b.arrivals[cell] is some(y) { grows_alike(b, a, a.crystals.size, y.tick, cell) }
+  }
 }
 
 // Returns false if the seed lands on a crystal, where it can't grow.
