@@ -147,6 +147,12 @@ pub spec fn Flask.was_taken(self, cell: Cell, crystals: Int, tick: Int) -> Bool 
   @arrivals[cell] is some(arrival) and arrival.tick <= tick and arrival.crystal < crystals
 }
 
+pub spec fn Flask.was_solid_by(self, tick: Int) -> Bool {
+  @is_solid() and every cell in 0..cell_count {
+    if is_inside(cell) { is_reached(@arrivals[cell], tick) }
+  }
+}
+
 // Every cell went to the same crystal in both, at the same tick.
 pub spec fn Flask.is_same_slab(self, other: Flask) -> Bool {
   @crystals == other.crystals and every cell in 0..cell_count {

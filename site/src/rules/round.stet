@@ -4,6 +4,8 @@ import ./lattice { Cell }
 import ./route { Route }
 import ./seed { Seed }
 
+part proofs/replay
+
 // What the player is given: the dropper's route, and the seeds that it holds, in order.
 pub data Setup { route: Route, seeds: List<Seed> }
 
@@ -30,9 +32,75 @@ pub type Round {
         and drop.tick - @drops[0].tick == crystal.born
     }
   }
+  // Presses come in order of time.
+  claim @clock >= 0 and every i, drop in @drops {
+    0 <= drop.tick <= @clock and every earlier in 0..i { @drops[earlier].tick <= drop.tick }
+  }
+  // Each seed that isn't wasted is the next crystal, and there are no others.
+  claim @flask.crystals.size == count_grown(@drops, @drops.size)
+  claim every i in 0..@drops.size { is_accounted_for(@drops, i, @flask) }
+  // A seed is wasted exactly when a crystal from an earlier press had its cell already.
+  claim every i, drop in @drops {
+    drop.is_wasted
+      == @flask.was_taken(drop.cell, count_grown(@drops, i), drop.tick - @drops[0].tick)
+  }
   // The first press starts the flask's clock.
   claim @drops.is_empty() == @flask.crystals.is_empty()
   claim @flask.now == (if @drops.is_empty() { 0 } else { @clock - @drops[0].tick })
+
+// How many of the first so many drops weren't wasted.
+spec fn count_grown(drops: [Drop], count: Int) -> Int {
+  require 0 <= count <= drops.size
+
+  drops[..count].count(drop => not drop.is_wasted)
+}
+
+spec fn is_accounted_for(drops: [Drop], i: Int, flask: Flask) -> Bool {
+  require 0 <= i < drops.size
+
+  (drop, number, born) = (drops[i], count_grown(drops, i), drops[i].tick - drops[0].tick)
+  flask.had_only(number, born)
+    and if not drop.is_wasted {
+      flask.crystals.get(number) is some(crystal)
+        and crystal.seed == drop.seed
+        and crystal.origin == drop.cell
+        and crystal.born == born
+    }
+}
+
+// The round's presses so far were at the first of these ticks, in order.
+pub spec fn Round.follows(self, presses: [Int]) -> Bool {
+  @drops.size <= presses.size and every i, drop in @drops { drop.tick == presses[i] }
+}
+
+// Its presses were at just these ticks.
+pub spec fn Round.was_pressed_at(self, presses: [Int]) -> Bool {
+  @follows(presses) and @drops.size == presses.size
+}
+
+// The same presses always give the same slab, however a round was stepped from tick to tick.
+pub proof fn same_presses_same_slab(a: Round, b: Round, presses: [Int]) {
+  require identical(a.setup, b.setup), a.was_pressed_at(presses), b.was_pressed_at(presses)
+  require a.is_over(), b.is_over()
+  claim a.flask.is_same_slab(b.flask)
+  claim every cell in 0..lattice.cell_count { a.flask.mineral_at(cell) == b.flask.mineral_at(cell) }
+
+  lands_alike(a, b, presses.size)
+  flask.same_crystals_same_slab(a.flask, b.flask)
+}
+
+// If one round could be pressed at these ticks without wasting a seed, so can any other.
+pub proof fn is_ready_in_time(round: Round, other: Round, presses: [Int]) {
+  require identical(round.setup, other.setup), round.follows(presses), other.was_pressed_at(presses)
+  require every drop in other.drops { not drop.is_wasted }
+  require presses.get(round.drops.size) is some(next) and round.clock <= next
+  claim not round.is_over()
+
+  count = round.drops.size
+  lands_alike(round, other, count)
+  prove is_accounted_for(other.drops, count, other.flask)
+  flask.leaves_room(round.flask, other.flask, round.flask.crystals.size)
+}
 
 pub fn Round.new(take setup: Setup) -> Round {
   Round { setup, clock: 0, drops: [], flask: Flask() }
@@ -51,13 +119,21 @@ pub fn Round.press(edit self) {
     @drops.size == old @drops.size + 1 and @drops[@drops.size - 1].tick == @clock
   }
 
-  claim @clock == old @clock
+  claim @clock == old @clock and identical(@setup, old @setup)
+  claim @drops[..old @drops.size] == old @drops
 
   // A seed is only wasted if the cell under the dropper is already solid.
   spec target = (old @setup).route.cell_at(old @clock)
   claim if old @next_seed() is some(seed) and (old @flask).owner(target) is none {
     @flask.mineral_at(target) == seed.mineral
   }
+
+  // It's then marked as wasted, and leaves the flask as it was.
+  claim if old @next_seed() is not none {
+    @drops[@drops.size - 1].is_wasted == ((old @flask).owner(target) is not none)
+  }
+
+  claim if (old @flask).owner(target) is not none { identical(@flask, old @flask) }
 
   seed = @next_seed() else return
   cell = @setup.route.cell_at(@clock)
@@ -66,28 +142,66 @@ pub fn Round.press(edit self) {
 }
 
 pub fn Round.tick(edit self) {
-  claim @clock == old @clock + 1 and @drops == old @drops
+  claim @clock == old @clock + 1 and @drops == old @drops and identical(@setup, old @setup)
 
   @clock += 1
   @flask.grow()
 }
 
+// Whether a player could press at these ticks: after the start, and each later than the last.
+pub fn is_pressable(presses: [Int]) -> Bool {
+  claim result == every i, tick in presses {
+    tick > 0 and every earlier in 0..i { presses[earlier] < tick }
+  }
+
+  var last = 0
+  for tick in presses {
+    if tick <= last { return false }
+    last = tick
+  }
+
+  true
+}
+
 // How a round ends for a player who presses at these ticks.
 pub fn play(setup: Setup, presses: [Int]) -> Round {
   claim terminates
-  claim result.drops.is_empty() or result.is_over()
+  claim identical(result.setup, setup) and (result.drops.is_empty() or result.is_over())
+
+  // A press only goes unused once the seeds are gone, or the flask is solid.
+  claim if is_pressable(presses) { has_used(result, presses, presses.size) }
 
   var round = Round(setup)
-  for tick in presses {
-    while round.clock < tick { round.tick() }
+  for at, tick in presses {
+    invariant if is_pressable(presses) {
+      has_used(round, presses, at) and round.clock == (if at == 0 { 0 } else { presses[at - 1] })
+    }
+
+    while round.clock < tick {
+      invariant if is_pressable(presses) { has_used(round, presses, at) and round.clock <= tick }
+
+      round.tick()
+    }
+
     round.press()
   }
 
   while round.flask.is_growing() {
+    invariant if is_pressable(presses) { has_used(round, presses, presses.size) }
     decreases longest_growth - round.flask.now
 
     round.tick()
   }
 
   round
+}
+
+// Each of the first so many presses released a seed, up to any that came too late to.
+spec fn has_used(round: Round, presses: [Int], count: Int) -> Bool {
+  used = round.drops.size
+  round.follows(presses)
+    and used <= count <= presses.size
+    and (used == count
+      or used == round.setup.seeds.size
+      or round.flask.was_solid_by(presses[used] - presses[0]))
 }
