@@ -5,7 +5,7 @@ import ./flask { Flask }
 import ./lattice { Cell, center }
 import ./puzzle { Puzzle }
 import ./round { Setup, play }
-import ./route { Route }
+import ./route { Route, ticks_per_second }
 import ./seed { Mineral, Seed }
 
 pub data Recipe {
@@ -33,35 +33,50 @@ const fleck_spacing = 9.0
 // A fleck is drawn a few cells wide, and has to look as if it's clearly inside its crystal.
 const fleck_clearance = 3.0
 
-// The same number always gives the same puzzle.
-pub fn design(recipe: Recipe, number: Int) -> Puzzle {
-  var rng = random.new(number)
-  var best = draft(recipe, edit rng)
-
-  // A draft is short of flecks if one of its crystals is too thin or too touchy to hold any.
-  for _ in 1..drafts_tried {
-    if best.flecks.size == recipe.minerals.size * recipe.flecks_per_seed { break }
-    next = draft(recipe, edit rng)
-    if next.flecks.size > best.flecks.size { best = next }
-  }
-
-  best
+// The help promises a way that starts in the first five seconds.
+pub spec fn starts_in_time(presses: [Int]) -> Bool {
+  presses.first() is some(first) and first <= 5 * ticks_per_second
 }
 
-fn draft(recipe: Recipe, edit rng: Rng) -> Puzzle {
+// The same number always gives the same puzzle.
+pub fn design(recipe: Recipe, number: Int) -> Puzzle {
+  claim starts_in_time(result.solution)
+
+  var rng = random.new(number)
+  var best: Puzzle? = none
+
+  // A draft is short of flecks if one of its crystals is too thin or too touchy to hold any.
+  for _ in 0..drafts_tried {
+    invariant if best is some(puzzle) { starts_in_time(puzzle.solution) }
+
+    next = draft(recipe, edit rng) else continue
+    if next.flecks.size == recipe.minerals.size * recipe.flecks_per_seed { return next }
+    if next.flecks.size > (best?.flecks.size else 0) { best = next }
+  }
+
+  best else panic("no draft had flecks for every seed")
+}
+
+fn draft(recipe: Recipe, edit rng: Rng) -> Puzzle? {
+  claim if result is some(puzzle) { starts_in_time(puzzle.solution) }
+
   seeds = recipe.minerals.map(mineral => Seed { mineral, facing: rng.below(6) })
   setup = Setup { route: Route.wandering(edit rng, recipe.speed), seeds }
   solution = fairest_solution(setup, edit rng)
-  Puzzle(setup, solution, fleck_cells(setup, solution, recipe, edit rng))
+  Puzzle.of(setup, solution, fleck_cells(setup, solution, recipe, edit rng))
 }
 
 // Of some random ways to play, the one whose smallest crystal is largest.
 fn fairest_solution(setup: Setup, edit rng: Rng) -> List<Int> {
+  claim result.is_empty() or starts_in_time(result)
+
   tries = List.filled_by(solutions_tried, _ => random_presses(setup.seeds.size, edit rng))
   tries.max_by(presses => smallest_crystal(setup, presses)) else panic("there are several tries")
 }
 
 fn random_presses(count: Size, edit rng: Rng) -> List<Int> {
+  claim result.is_empty() or starts_in_time(result)
+
   var presses = List<Int>(), tick = rng.between(earliest_start, latest_start)
   for _ in 0..count {
     presses.push(tick)

@@ -190,6 +190,8 @@ pub fn Level.next_lesson(self) -> Level? {
 }
 
 pub fn Level.puzzle(self) -> Puzzle {
+  claim designer.starts_in_time(result.solution)
+
   match self {
     :lesson(number) => designer.design(lessons[number - 1].recipe, lessons[number - 1].number)
     :daily(date) => surprise(wild_count + date.day_number())
