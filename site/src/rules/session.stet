@@ -1,7 +1,7 @@
 // A level as it's being played. This turns real time into a round's ticks.
 import ./collection { Slab }
 import ./level { Level }
-import ./puzzle { Puzzle, count_caught }
+import ./puzzle { Puzzle, catches_all, count_caught, rewards }
 import ./round { Drop, Round }
 import ./route { ticks_per_second }
 
@@ -23,13 +23,28 @@ pub type Session {
 }
   // The player has the very dropper and seeds that the flecks were placed for.
   claim identical(@round.setup, @puzzle.setup)
+  // A demonstration makes each of the solution's presses as its tick comes, and no others.
+  claim if @is_demo { keeps_up(@round, @puzzle.solution) }
+  // Nothing that the player does changes the flask's level or its puzzle.
+  claim every method {
+    @level == (old self).level and identical(@puzzle, (old self).puzzle)
+  }
+
+spec fn keeps_up(round: Round, presses: [Int]) -> Bool {
+  round.follows(presses) and if presses.get(round.drops.size) is some(next) { round.clock < next }
+}
 
 pub fn Session.new(level: Level) -> Session {
+  claim result.level == level and not result.is_demo
+  claim result.round.clock == 0 and result.round.drops.is_empty()
+
   puzzle = level.puzzle()
   Session { level, round: Round(puzzle.setup), puzzle }
 }
 
 pub fn Session.restart(edit self, is_demo: Bool = false) {
+  claim @is_demo == is_demo and @round.clock == 0 and @round.drops.is_empty()
+
   if not @is_demo and not @round.drops.is_empty() { @last_try = @round.drops }
   @is_demo = is_demo
   @round = Round(@puzzle.setup)
@@ -38,10 +53,24 @@ pub fn Session.restart(edit self, is_demo: Bool = false) {
 }
 
 pub fn Session.press(edit self) {
+  // A press releases one seed, at the tick that the dropper has got to.
+  spec was = old @round
+  claim if @is_demo or was.next_seed() is none {
+    identical(self, old self)
+  } else {
+    @round.drops.map(drop => drop.tick) == was.drops.map(drop => drop.tick) + [was.clock]
+  }
+
+  claim @round.clock == was.clock and @is_demo == old @is_demo
+
   if not @is_demo { @round.press() }
 }
 
 pub fn Session.advance(edit self, seconds: F64) {
+  // Time only goes forward, and never drops a seed for the player or takes one back.
+  claim @round.clock >= old @round.clock and @is_demo == old @is_demo
+  claim @is_demo or @round.drops == old @round.drops
+
   is_waiting = @round.next_seed() is none and not @round.is_over()
   @fraction += seconds * F64(ticks_per_second) * (if is_waiting { hurry } else { 1.0 })
   while @fraction >= 1.0 {
@@ -56,8 +85,28 @@ pub fn Session.advance(edit self, seconds: F64) {
 pub fn Session.dropper_time(self) -> F64 { F64(@round.clock) + @fraction }
 pub fn Session.flask_time(self) -> F64 { F64(@round.flask.now) + @fraction }
 
-pub fn Session.caught(self) -> Size { count_caught(@puzzle.flecks, @round.flask) }
+pub fn Session.caught(self) -> Size {
+  claim result
+    == @puzzle.flecks.count(fleck => @round.flask.mineral_at(fleck.cell) == fleck.mineral)
+
+  // A player who pressed at the solution's ticks ends with every fleck, and so does a
+  // demonstration.
+  claim if @round.is_over() and (@is_demo or @round.was_pressed_at(@puzzle.solution)) {
+    result == @puzzle.flecks.size
+  }
+
+  count_caught(@puzzle.flecks, @round.flask)
+}
 
 pub fn Session.slab(self) -> Slab {
+  claim result.crystals == @round.flask.crystals and result.flecks == @puzzle.flecks
+
+  // Grown again, it's the slab that was played, and its score is what that picture shows.
+  claim if @round.is_over() and result.regrown() returns flask {
+    flask.is_same_slab(@round.flask)
+      and result.caught
+        == result.flecks.count(fleck => flask.mineral_at(fleck.cell) == fleck.mineral)
+  }
+
   Slab { crystals: @round.flask.crystals, flecks: @puzzle.flecks, caught: @caught() }
 }

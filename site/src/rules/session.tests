@@ -50,3 +50,29 @@ test "the last try is the player's latest that dropped anything" {
   session.restart()
   expect session.last_try.map(drop => drop.tick) == [60]
 }
+
+// Some frames of uneven length, and then a press.
+data Move { frames_ms: [u8; 8] }
+
+test "however uneven the frames, each press gets the tick that real time has come to" (
+  moves: [Move; 3],
+) {
+  set_time_limit(120s)
+  var session = Session(:lesson(3)), elapsed_ms = 0, ticks = List<Int>()
+
+  // This keeps every press off the very edge of a tick, where rounding could go either way.
+  session.advance(0.0001)
+  for move in moves {
+    for ms in move.frames_ms {
+      session.advance(F64(ms) / 1000.0)
+      elapsed_ms += ms
+    }
+
+    session.press()
+    ticks.push(elapsed_ms * 60 / 1000)
+  }
+
+  while not session.round.is_over() { session.advance(0.21) }
+  expect session.round.drops.map(drop => drop.tick) == ticks
+  expect session.round.flask.arrivals == play(session.puzzle.setup, ticks).flask.arrivals
+}
