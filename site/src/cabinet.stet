@@ -3,10 +3,12 @@ import storage
 import ./rules/collection { Collection, Slab }
 import ./rules/level { Level }
 
-live saved = storage.slot("cabinet", Collection {})
+live saved = storage.slot("cabinet", Collection {}, from_text: Collection.from_saved)
 
 pub live kept = @saved.value
 
-pub fn keep(level: Level, slab: Slab) { @saved.change(it => it.keep(level.slug(), slab)) }
+pub fn keep(level: Level, slab: Slab) { @saved.change(it => it.offer(level.slug(), slab)) }
 
 pub fn discard(level: Level) { @saved.change(it => it.discard(level.slug())) }
+
+pub fn recount(level: Level) { @saved.change(it => it.recount(level.slug())) }

@@ -7,6 +7,7 @@ import ./paint/slab { paint_slab }
 import ./paint/tools { fresh_pen }
 import ./rules/collection { Slab }
 import ./rules/level { Level, all_lessons, lesson_count }
+import ./rules/puzzle { count_caught }
 import ./viewer { Viewer }
 
 pub view Shelves() {
@@ -38,7 +39,13 @@ view Tile(level: Level) {
   <li class.flawless={cabinet.kept.is_flawless(level)}>
     <button class="plain tile" on.click={game.open(level)}>
       if @best is some(slab) {
-        <SlabPicture key={slab} slab={slab} pixels={360} aria-hidden="true"/>
+        <SlabPicture
+          key={slab}
+          slab={slab}
+          pixels={360}
+          aria-hidden="true"
+          on.miscount={cabinet.recount(level)}
+        />
       } else if level is :lesson(number) {
         <span class="unplayed" aria-hidden="true">"{number}"</span>
       }
@@ -68,7 +75,8 @@ view LookCloser(level: Level, slab: Slab) {
 }
 
 // Growing a slab takes a moment, so a picture isn't painted until it's about to be scrolled to.
-pub view SlabPicture(slab: Slab, pixels: Int, ...canvas) {
+// That's also the first chance to see that its saved score is wrong.
+pub view SlabPicture(slab: Slab, pixels: Int, on.miscount, ...canvas) {
   var is_near = false
 
   fn paint(canvas: HTMLCanvasElement) {
@@ -77,7 +85,9 @@ pub view SlabPicture(slab: Slab, pixels: Int, ...canvas) {
       root_margin: "800px",
     ).observe(canvas)
     await until @is_near
-    if fresh_pen(canvas) is some(pen) { paint_slab(pen, slab.regrown(), slab.flecks) }
+    flask = slab.regrown()
+    if fresh_pen(canvas) is some(pen) { paint_slab(pen, flask, slab.flecks) }
+    if count_caught(slab.flecks, flask) != slab.caught { await on.miscount() }
   }
 
   <canvas width={pixels} height={pixels} on.mount={await paint(element)} ...></canvas>

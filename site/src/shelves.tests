@@ -1,5 +1,7 @@
+import json
 import test_tabs { BrowserTab, css, wait }
 import ./helpers { color_at, mineral_of, open_page, press_at, seed_states, solve, wait_until_solid }
+import ./rules/collection { Collection, Slab }
 import ./rules/level { Level }
 import ./rules/pins { old_cabinet }
 import ./rules/point { Point }
@@ -86,4 +88,49 @@ test "a cabinet that an earlier release saved still opens" {
   expect tiles(tab).filter(text => text != "Still liquid")
     == ["Cloudy · 3 of 6 flecks", "Cloudy · 3 of 21 flecks", "Fine · 17 of 20 flecks"]
   expect tab.texts(css(".tile .title"))[12] == "No. 6"
+}
+
+// Opens a cabinet that has this text for the first lesson's slab, and a sound slab for the last.
+fn open_tampered(slab: Str) -> BrowserTab {
+  saved = json.decode<Collection>(old_cabinet).slabs.get("12") else panic("it was saved")
+  tab = open_page("/?flask=1")
+  tab.store(:local, "cabinet", `{"slabs":{"1":` + slab + `,"12":` + json.encode(saved) + `}}`)
+  tab.reload()
+  wait(500ms)
+  tab
+}
+
+// This slab really caught 3 of 6.
+fn first_lesson_claiming(caught: Size) -> Text {
+  saved = json.decode<Collection>(old_cabinet).slabs.get("1") else panic("it was saved")
+  json.encode(Slab { ..saved, caught })
+}
+
+test "a stored 99 of 0 flecks isn't shown, can be beaten, and costs no other slab" {
+  set_time_limit(120s)
+  tab = open_tampered(`{"crystals":[],"flecks":[],"caught":99}`)
+  expect tiles(tab)[0] == "Still liquid" and tab.is_visible("0 of 12 flawless")
+  waste_the_flask(tab)
+  expect tiles(tab)[0] == "Cloudy · 3 of 6 flecks" and tiles(tab)[11] == "Cloudy · 3 of 21 flecks"
+}
+
+test "a stored score that isn't its slab's is put right" {
+  set_time_limit(120s)
+  tab = open_tampered(first_lesson_claiming(each(0, 6, 99)))
+  expect tiles(tab)[0] == "Cloudy · 3 of 6 flecks" and tab.is_visible("0 of 12 flawless")
+}
+
+test "a false score that has never been on the screen doesn't turn a new slab away" {
+  set_time_limit(120s)
+  slabs = List.filled_by(
+    80,
+    i => `"wild-` + "{i}" + `":` + first_lesson_claiming(if i == 0 { 6 } else { 3 }),
+  )
+  tab = open_page("/?flask=wild-0")
+  tab.store(:local, "cabinet", `{"slabs":{` + slabs.join(",") + "}}")
+  wait(500ms)
+  expect tiles(tab).last() == "Flawless · 6 of 6 flecks"
+  waste_the_flask(tab)
+  wait(10s)
+  expect tiles(tab).last() == "Cloudy · 4 of 20 flecks"
 }

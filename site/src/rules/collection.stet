@@ -4,7 +4,7 @@ import ./flask { Crystal, Flask, is_behind, leaves_room, longest_growth, same_cr
 import ./grade { Grade }
 import ./lattice
 import ./level { Level, all_lessons }
-import ./puzzle { Fleck }
+import ./puzzle { Fleck, count_caught }
 
 // A slab is kept as its seeds and flecks, and grown again to be looked at. That takes little room,
 // and doesn't depend on how its puzzle was designed.
@@ -67,9 +67,67 @@ pub fn Slab.regrown(self) -> Flask {
   flask
 }
 
+// What `caught` should be. Saved text may say anything, but finding out means growing the slab.
+fn Slab.true_count(self) -> Size { count_caught(@flecks, @regrown()) }
+
+// Whether a game could have ended like this, as far as can be told without growing it.
+fn Slab.is_possible(self) -> Bool {
+  claim result == (@crystals.size > 0 and @flecks.size > 0 and @caught <= @flecks.size)
+
+  not @is_blank() and @caught <= @flecks.size
+}
+
+fn Slab.is_blank(self) -> Bool { @crystals.is_empty() or @flecks.is_empty() }
+
 // The best slab of each level, by the level's slug.
 pub data Collection { slabs: Map<Text, Slab> = Map() }
 pub Collection is Json
+
+// Reads the saved text. Growing every slab would slow a large cabinet, so this only recounts those
+// whose score is impossible. A bad slab never makes the others unreadable.
+pub fn Collection.from_saved(text: Str) -> Collection? {
+  (try json.try_decode<Collection>(text)).tidied()
+}
+
+fn Collection.tidied(self) -> Collection {
+  claim every _, slab in result.slabs { slab.is_possible() }
+  claim every key, slab in @slabs {
+    if slab.is_possible() { result.slabs.get(key) == slab }
+  }
+
+  var slabs = Map<Text, Slab>()
+  for slug, slab in @slabs {
+    if slab.is_blank() { continue }
+    slabs[slug] = if slab.is_possible() { slab } else { Slab { ..slab, caught: slab.true_count() } }
+  }
+
+  Collection { slabs }
+}
+
+// Gives a kept slab the score that its crystals and flecks earn.
+pub fn Collection.recount(edit self, slug: Str) {
+  claim if (old @slabs).get(slug) is some(was) and was.true_count() returns caught {
+    @slabs.get(slug) == Slab { ..was, caught }
+  }
+
+  claim if not (old @slabs).has(slug) { identical(self, old self) }
+  claim every key: Text { key == slug or @slabs.get(key) == (old @slabs).get(key) }
+
+  if edit @slabs.get(slug) is some(slab) { slab.caught = slab.true_count() }
+}
+
+// A new slab is only turned away for one that really caught more, whatever its saved score says.
+pub fn Collection.offer(edit self, slug: Str, slab: Slab) {
+  claim if (old @slabs).get(slug) is some(was) and was.true_count() returns caught {
+    @slabs.get(slug) == (if caught > slab.caught { Slab { ..was, caught } } else { slab })
+  }
+
+  claim if not (old @slabs).has(slug) { @slabs.get(slug) == slab }
+  claim every key, was in old @slabs { key == slug or @slabs.get(key) == was }
+
+  @recount(slug)
+  @keep(slug, slab)
+}
 
 // A slab takes the place of one that caught no more flecks than it did.
 pub fn Collection.keep(edit self, slug: Str, take slab: Slab) {
@@ -84,7 +142,14 @@ pub fn Collection.keep(edit self, slug: Str, take slab: Slab) {
   @slabs[slug] = slab
 }
 
-pub fn Collection.discard(edit self, slug: Str) { @slabs.retain((key, _) => key != slug) }
+pub fn Collection.discard(edit self, slug: Str) {
+  // That slab goes, and the others stay as they were, in the same order.
+  claim not @slabs.has(slug)
+  claim @slabs.entry_list() == (old @slabs).entry_list().filter(entry => entry.key != slug)
+  claim every key: Text { key == slug or @slabs.get(key) == (old @slabs).get(key) }
+
+  @slabs.retain((key, _) => key != slug)
+}
 
 pub fn Collection.best(self, level: Level) -> read Slab? { @slabs.get(level.slug()) }
 

@@ -1,3 +1,4 @@
+import ./pins { old_cabinet }
 import ./session { Session }
 
 fn finished(level: Level, seconds_between_presses: F64) -> Session {
@@ -51,4 +52,33 @@ test "the suggestion is the first new lesson, then the first with a flaw, and th
   expect collection.suggestion() == :lesson(5)
   collection.keep("5", flawless)
   expect collection.suggestion() is none
+}
+
+fn old_collection() -> Collection { json.decode<Collection>(old_cabinet) }
+
+// The first lesson's old slab, which really caught 3 of 6.
+fn claiming(caught: Size) -> Slab { Slab { ..old_collection().slabs["1"], caught } }
+
+test "a sound cabinet is read as it was saved, in its order, and one that's no cabinet isn't read" {
+  expect Collection.from_saved(old_cabinet).map(it => json.encode(it))
+    == json.encode(old_collection())
+  expect Collection.from_saved("[]") is none
+}
+
+test "reading mends an impossible score and leaves out a blank slab, and keeps the others" {
+  var saved = old_collection()
+  saved.slabs["1"] = claiming(7)
+  saved.slabs["2"] = Slab { ..claiming(0), flecks: [] }
+  saved.slabs["3"] = Slab { ..claiming(6), crystals: [] }
+  expect Collection.from_saved(json.encode(saved)) == old_collection()
+}
+
+test "a new slab is weighed against what the kept one really caught" {
+  var collection = Collection {}
+  collection.keep("1", claiming(each(0, 3, 6, 99)))
+  collection.offer("1", scoring(2))
+  expect collection.slabs["1"] == claiming(3)
+  collection.keep("1", claiming(99))
+  collection.offer("1", scoring(3))
+  expect collection.slabs["1"] == scoring(3)
 }
