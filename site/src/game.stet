@@ -128,11 +128,12 @@ pub fn catch_up(now: F64) {
 }
 
 fn advance(seconds: F64) {
-  was_over = @session.round.is_over()
+  // A press can end the round too, by filling the last cell, and the next tick notes that.
+  had_ended = @session.ended_at is not none
 
   // Slow motion is for aiming, so it ends with the last seed.
   @session.advance(if @is_slow and @next_seed is not none { seconds / 2.0 } else { seconds })
-  if @session.round.is_over() and not was_over and not @session.is_demo {
+  if @session.ended_at is not none and not had_ended and not @session.is_demo {
     cabinet.keep(@session.level, @session.slab())
   }
 }

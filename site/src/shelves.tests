@@ -134,3 +134,12 @@ test "a false score that has never been on the screen doesn't turn a new slab aw
   wait(10s)
   expect tiles(tab).last() == "Cloudy · 4 of 20 flecks"
 }
+
+test "a slab is kept even if the last seed itself fills the last liquid cell" {
+  set_time_limit(120s)
+  tab = open_page("/?flask=12")
+  press_at(tab, [60, 86, 87, 258, 424, 591, 1121])
+  expect seed_states(tab)[6] == "Citrine, dropped" and tab.is_visible("Try again")
+  wait(500ms)
+  expect tiles(tab)[11] == "Cloudy · 6 of 21 flecks"
+}

@@ -25,6 +25,7 @@ pub type Session {
   claim identical(@round.setup, @puzzle.setup)
   // A demonstration makes each of the solution's presses as its tick comes, and no others.
   claim if @is_demo { keeps_up(@round, @puzzle.solution) }
+  claim if @ended_at is not none { @round.is_over() }
   // Nothing that the player does changes the flask's level or its puzzle.
   claim every method {
     @level == (old self).level and identical(@puzzle, (old self).puzzle)
@@ -61,7 +62,7 @@ pub fn Session.press(edit self) {
     @round.drops.map(drop => drop.tick) == was.drops.map(drop => drop.tick) + [was.clock]
   }
 
-  claim @round.clock == was.clock and @is_demo == old @is_demo
+  claim @round.clock == was.clock and @is_demo == old @is_demo and @ended_at == old @ended_at
 
   if not @is_demo { @round.press() }
 }
@@ -70,6 +71,9 @@ pub fn Session.advance(edit self, seconds: F64) {
   // Time only goes forward, and never drops a seed for the player or takes one back.
   claim @round.clock >= old @round.clock and @is_demo == old @is_demo
   claim @is_demo or @round.drops == old @round.drops
+
+  // However a round ends, that's noted within a tick, which is when its slab is kept.
+  claim if @round.clock > old @round.clock { (@ended_at is not none) == @round.is_over() }
 
   is_waiting = @round.next_seed() is none and not @round.is_over()
   @fraction += seconds * F64(ticks_per_second) * (if is_waiting { hurry } else { 1.0 })
