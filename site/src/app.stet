@@ -6,9 +6,14 @@ import ./help { Help }
 import ./keys
 import ./masthead { Masthead }
 import ./panel { Panel }
+import ./rules/session { Session }
 import ./shelves { Shelves }
 import ./stage { Stage }
 import ./welcome { Welcome }
+
+// Whichever control drops a seed, its handler brings the game up to date first, and doesn't leave
+// it at the last frame.
+claim before Session.press { game.catch_up returned _ }
 
 view Page() {
   <div class="page dark" on.keydown={keys.on_key(event)}>

@@ -4,9 +4,7 @@ import time
 import ./cabinet
 import ./rules/level { Level, wild_count }
 import ./rules/session { Session }
-
-// A longer gap between frames is a stall, and the player shouldn't lose a flask to one.
-const longest_frame_ms = 250.0
+import ./rules/stopwatch { Stopwatch }
 
 // The first screen demonstrates this flask, and joins it this many seconds in.
 const showcase = Level.wild(3)
@@ -28,8 +26,8 @@ pub var shows_hints = starts_with_hints(@chosen_level)
 pub live next_seed = @session.round.next_seed()
 pub live is_over = @session.round.is_over()
 
-// The moment that the session has been brought up to, on the clock of frames and events.
-var caught_up_to: F64? = none
+// How far the session has been brought, on the clock of frames and events.
+var stopwatch = Stopwatch()
 
 task follow_address {
   restart on @chosen_level
@@ -73,7 +71,7 @@ fn starts_with_hints(level: Level?) -> Bool { level == :lesson(1) }
 // The focus goes to the button that drops a seed, so that Space does that and nothing else.
 fn begin() {
   @is_paused = false
-  @caught_up_to = none
+  @stopwatch = Stopwatch()
   Window.focus("drop")
 }
 
@@ -122,9 +120,8 @@ pub fn toggle_pause() {
 }
 
 pub fn catch_up(now: F64) {
-  last = @caught_up_to else now
-  @caught_up_to = max(now, last)
-  if not @is_paused { advance((now - last).clamp(0.0, longest_frame_ms) / 1000.0) }
+  seconds = @stopwatch.seconds_until(now)
+  if not @is_paused { advance(seconds) }
 }
 
 fn advance(seconds: F64) {

@@ -1,0 +1,95 @@
+// How real time and input become ticks. Each test reads the slab that the page saved, which gives
+// the tick and the cell of every seed exactly.
+import json
+import test_tabs { BrowserTab, wait }
+import ./helpers { open_page, press_at, the_flask, wait_until_solid }
+import ./rules/collection { Collection, Slab }
+import ./rules/level { Level }
+import ./rules/puzzle { count_caught }
+import ./rules/round { play }
+
+with test_tabs
+
+fn saved_slab(tab: BrowserTab, level: Level) -> Slab? {
+  json.decode<Collection>(try tab.stored(:local, "cabinet")).best(level)
+}
+
+fn slab_of(level: Level, presses: [Int]) -> Slab {
+  puzzle = level.puzzle()
+  flask = play(puzzle.setup, presses).flask
+  Slab {
+    crystals: flask.crystals,
+    flecks: puzzle.flecks,
+    caught: count_caught(puzzle.flecks, flask),
+  }
+}
+
+// A test's wait always ends with a frame, so the gap between two is left to rules/stopwatch.tests.
+test "a press gets its exact tick, whether it's a key, a click or a tap" {
+  set_time_limit(120s)
+  tab = open_page("/?flask=11")
+
+  // This is half-way through tick 60.
+  wait(1008ms)
+  for i, delay in [50ms, 200ms, 150ms, 100ms, 200ms, 150ms] {
+    wait(delay)
+    match i {
+      0 => tab.press_in("Drop the sapphire", "space")
+      1 => tab.press_in("Drop the emerald", "enter")
+      2 => tab.click("Drop the citrine")
+      3 => tab.tap(the_flask())
+      4 => tab.click(the_flask())
+      else => tab.press("space")
+    }
+  }
+
+  wait_until_solid()
+  expected = slab_of(:lesson(11), [63, 75, 84, 90, 102, 111])
+  expect expected.crystals.size == 6 and saved_slab(tab, :lesson(11)) == expected
+}
+
+// The page makes its puzzles in JavaScript, and the other tests make theirs in native code.
+test "a link opens the flask that's pinned for it, and the page plays it cell for cell" {
+  set_time_limit(120s)
+  level = Level.from_slug(each("2027-01-09", "wild-4821")) else panic("it's a level")
+  tab = open_page("/?flask={level.slug()}")
+  press_at(tab, level.puzzle().solution)
+  wait_until_solid()
+  expect saved_slab(tab, level) == slab_of(level, level.puzzle().solution)
+}
+
+test "in slow motion, a tick takes twice as long" {
+  set_time_limit(120s)
+  tab = open_page("/?flask=2")
+  tab.click("Slow")
+  press_at(tab, [2 * 208, 2 * 299 + 1])
+  wait_until_solid()
+  expect saved_slab(tab, :lesson(2)) == slab_of(:lesson(2), [208, 299])
+}
+
+test "a pause neither loses time nor gains any" {
+  set_time_limit(120s)
+  tab = open_page("/?flask=2")
+  press_at(tab, [208])
+  wait(200ms)
+  tab.press("p")
+  wait(3100ms)
+  tab.press(each("space", "p"))
+  wait(1s)
+  tab.press("space")
+  wait_until_solid()
+  expect saved_slab(tab, :lesson(2)) == slab_of(:lesson(2), [208, 208 + 12 + 60])
+}
+
+test "a stall moves the dropper on by a quarter of a second at most" {
+  set_time_limit(120s)
+  tab = open_page("/?flask=2")
+  tab.set_frame_rate(1)
+  wait(1s)
+  tab.press("space")
+  wait(4s)
+  tab.press("space")
+  tab.set_frame_rate(4)
+  wait_until_solid()
+  expect saved_slab(tab, :lesson(2))?.crystals.map(crystal => crystal.born) == [0, 60]
+}
