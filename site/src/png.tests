@@ -34,7 +34,8 @@ fn unfiltered(rows: [u8], stride: Int) -> List<u8> {
         1 => left
         2 => above
         3 => (left + above) / 2
-        else => paeth(left, above, if has_above and i >= 4 { out[out.size - stride - 4] } else { 0 })
+        else =>
+          paeth(left, above, if has_above and i >= 4 { out[out.size - stride - 4] } else { 0 })
       }
 
       out.push(u8.wrap(guess + row[i + 1]))
@@ -68,7 +69,8 @@ data Code { counts: List<Int>, symbols: List<Int> }
 fn Code.of(lengths: [Int]) -> Code {
   Code {
     counts: List.filled_by(16, length => Int(lengths.count(other => other == length))),
-    symbols: List.filled_by(lengths.size, symbol => Int(symbol))
+    symbols: List
+      .filled_by(lengths.size, symbol => Int(symbol))
       .filter(symbol => lengths[symbol] > 0)
       .sorted_by(symbol => lengths[symbol]),
   }
@@ -89,7 +91,8 @@ fn Bits.symbol(edit self, code: Code) -> Int {
 // The codes for a block's bytes and lengths, and for its distances.
 fn Bits.codes(edit self, is_fixed: Bool) -> (Code, Code) {
   if is_fixed {
-    lengths = List.filled_by(288, i => if 144 <= i < 256 { 9 } else if 256 <= i < 280 { 7 } else { 8 })
+    lengths =
+      List.filled_by(288, i => if 144 <= i < 256 { 9 } else if 256 <= i < 280 { 7 } else { 8 })
     return (Code.of(lengths), Code.of(List.filled(30, 5)))
   }
 

@@ -33,13 +33,7 @@ pub fn Slab.regrown(self) -> Flask {
       if played.crystals == @crystals { is_behind(flask, played, at) }
     }
 
-    while flask.is_growing() and flask.now < crystal.born {
-      invariant every played: Flask {
-        if played.crystals == @crystals { is_behind(flask, played, at) }
-      }
-
-      flask.grow()
-    }
+    while flask.is_growing() and flask.now < crystal.born { flask.grow() }
 
     prove every played: Flask {
       if played.crystals == @crystals {

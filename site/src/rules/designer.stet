@@ -47,8 +47,6 @@ pub fn design(recipe: Recipe, number: Int) -> Puzzle {
 
   // A draft is short of flecks if one of its crystals is too thin or too touchy to hold any.
   for _ in 0..drafts_tried {
-    invariant if best is some(puzzle) { starts_in_time(puzzle.solution) }
-
     next = draft(recipe, edit rng) else continue
     if next.flecks.size == recipe.minerals.size * recipe.flecks_per_seed { return next }
     if next.flecks.size > (best?.flecks.size else 0) { best = next }

@@ -170,7 +170,6 @@ pub proof fn same_crystals_same_slab(a: Flask, b: Flask) {
     a.owner(cell) == b.owner(cell) and a.arrivals[cell]?.tick == b.arrivals[cell]?.tick
   } by {
     if a.arrivals[cell] is some(x) { grows_alike(a, b, a.crystals.size, x.tick, cell) }
-    if b.arrivals[cell] is some(y) { grows_alike(b, a, a.crystals.size, y.tick, cell) }
   }
 }
 
@@ -229,6 +228,8 @@ fn spread(
     // Every front that's sent is rooted in this cell, and is listed as pending.
     invariant is_in_order(arrivals, pending, crystals, now)
     invariant only_adds_fronts(old arrivals, arrivals, now)
+
+    // The neighbors so far have this front, or one that beats it.
     invariant has_spread(arrivals, crystals, cell, direction)
 
     next = neighbor(cell, direction) else continue

@@ -98,7 +98,6 @@ pub proof fn is_ready_in_time(round: Round, other: Round, presses: [Int]) {
 
   count = round.drops.size
   lands_alike(round, other, count)
-  prove is_accounted_for(other.drops, count, other.flask)
   flask.leaves_room(round.flask, other.flask, round.flask.crystals.size)
 }
 

@@ -25,6 +25,8 @@ proof fn lands_alike(a: Round, b: Round, count: Int) {
     prove b.drops[last].cell == cell and b.drops[last].seed == a.drops[last].seed
     if a.drops[last].is_wasted { flask.grows_alike(a.flask, b.flask, grown, tick, cell) }
     if b.drops[last].is_wasted { flask.grows_alike(b.flask, a.flask, grown, tick, cell) }
+
+    // Whichever crystal was in this seed's way in one round was in its way in the other.
     prove a.drops[last].is_wasted == b.drops[last].is_wasted
   }
 }

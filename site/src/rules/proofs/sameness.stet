@@ -26,6 +26,8 @@ pub proof fn grows_alike(a: Flask, b: Flask, count: Int, tick: Int, cell: Cell) 
     is_no_later(b, from, direction, cell)
     if b.arrivals[cell] is some(y) and y.source is :growth(rival, heading) {
       grows_alike(b, a, count, tick, rival)
+
+      // Each flask's front is no later than the other's, so they're the same.
       is_no_later(a, rival, heading, cell)
     }
   }
@@ -38,8 +40,6 @@ proof fn is_no_later(flask: Flask, from: Cell, direction: Direction, cell: Cell)
     and flask.arrivals[cell] is some(there)
     and (there.tick < here.tick + crystal.seed.pace(direction)
       or (there.tick == here.tick + crystal.seed.pace(direction) and there.crystal <= here.crystal))
-
-  prove has_spread(flask.arrivals, flask.crystals, from, 6)
 }
 
 // The flask has the first so many of the other's crystals, and it's not too late for the next.

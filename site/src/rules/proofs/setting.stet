@@ -12,11 +12,6 @@ spec fn sets_by(flask: Flask, cell: Cell, tick: Int) -> Bool {
 
 spec fn ticks_to_middle(cell: Cell) -> Int { lattice.steps_from_middle(cell) * slowest_pace }
 
-proof fn sets_next_door(flask: Flask, cell: Cell, direction: Direction, next: Cell, tick: Int) {
-  require neighbor(cell, direction) == next, sets_by(flask, cell, tick)
-  claim sets_by(flask, next, tick + slowest_pace)
-}
-
 proof fn sets_inward(flask: Flask, cell: Cell, tick: Int) {
   require is_inside(cell), sets_by(flask, cell, tick)
   claim sets_by(flask, lattice.middle, tick + ticks_to_middle(cell))
@@ -24,7 +19,6 @@ proof fn sets_inward(flask: Flask, cell: Cell, tick: Int) {
 
   direction = lattice.way_inward(cell)
   if cell != lattice.middle and neighbor(cell, direction) is some(next) {
-    sets_next_door(flask, cell, direction, next, tick)
     sets_inward(flask, next, tick + slowest_pace)
   }
 }
@@ -37,7 +31,6 @@ proof fn sets_outward(flask: Flask, cell: Cell, tick: Int) {
   direction = lattice.way_inward(cell)
   if cell != lattice.middle and neighbor(cell, direction) is some(next) {
     sets_outward(flask, next, tick)
-    sets_next_door(flask, next, lattice.turned(direction, 3), cell, tick + ticks_to_middle(next))
   }
 }
 
@@ -57,7 +50,6 @@ proof fn stops_growing(flask: Flask) {
 
   if flask.pending.first() is some(cell) {
     prove flask.pending.has(cell)
-    prove is_rooted(flask.arrivals, flask.crystals, flask.now, cell)
     sets_in_time(flask, cell)
   }
 }
@@ -70,7 +62,6 @@ proof fn fills_the_disc(flask: Flask) {
     prove is_inside(lattice.middle) and flask.owner(lattice.middle) is none
   } else if flask.pending.first() is some(cell) {
     prove flask.pending.has(cell)
-    prove is_inside(cell) and flask.owner(cell) is none
   } else {
     prove every cell in 0..cell_count { is_inside(cell) == (flask.owner(cell) is not none) } by {
       if is_inside(cell) { sets_in_time(flask, cell) }
