@@ -78,6 +78,15 @@ pub fn Session.advance(edit self, seconds: F64) {
   is_waiting = @round.next_seed() is none and not @round.is_over()
   @fraction += seconds * F64(ticks_per_second) * (if is_waiting { hurry } else { 1.0 })
   while @fraction >= 1.0 {
+    // Each tick leaves the session as the claims above and its type's describe it.
+    invariant if @is_demo {
+      keeps_up(@round, @puzzle.solution)
+    } else {
+      @round.drops == old @round.drops
+    }
+
+    invariant if @round.clock > old @round.clock { (@ended_at is not none) == @round.is_over() }
+
     @fraction -= 1.0
     @round.tick()
     if @is_demo and @puzzle.solution.has(@round.clock) { @round.press() }
