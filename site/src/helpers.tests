@@ -1,5 +1,5 @@
 import json
-import test_tabs { BrowserTab, TestColor, css, open_blank_tab, role, wait }
+import test_tabs { BrowserTab, TestColor, TestFile, becomes_true, css, open_blank_tab, role, wait }
 import ./paint/tools { half_width }
 import ./rules/collection { Collection, Slab }
 import ./rules/level { Level }
@@ -53,6 +53,15 @@ pub fn wait_until_solid() { wait(14s) }
 pub fn solve(tab: BrowserTab, level: Level) {
   press_at(tab, level.puzzle().solution)
   wait_until_solid()
+}
+
+// The browser encodes a picture in real time, while the test's clock runs as fast as it can. So on
+// a busy machine this takes many of the test's seconds.
+pub fn download_picture(tab: BrowserTab) -> TestFile {
+  earlier = tab.downloads().size
+  tab.click("Save picture")
+  expect becomes_true(5m, () => tab.downloads().size == earlier + 1)
+  tab.downloads()[earlier]
 }
 
 pub fn seed_states(tab: BrowserTab) -> List<Text> { tab.texts(css(".seeds li")) }

@@ -1,7 +1,9 @@
 // What's in a saved picture. These read the PNG that the page offers for download.
 import json
-import test_tabs { BrowserTab, TestColor, becomes_true, css }
-import ./helpers { mineral_of, open_page, open_with_slabs, press_at, wait_until_solid }
+import test_tabs { BrowserTab, TestColor, css }
+import ./helpers {
+  download_picture, mineral_of, open_page, open_with_slabs, press_at, wait_until_solid,
+}
 import ./paint/tools { half_width }
 import ./png { Picture, read_png }
 import ./rules/collection { Collection, Slab }
@@ -14,12 +16,7 @@ import ./rules/round { play }
 
 with test_tabs
 
-fn saved_picture(tab: BrowserTab) -> Picture {
-  count = tab.downloads().size
-  tab.click("Save picture")
-  expect becomes_true(5s, () => tab.downloads().size > count)
-  read_png(tab.downloads()[count].body)
-}
+fn saved_picture(tab: BrowserTab) -> Picture { read_png(download_picture(tab).body) }
 
 // The flask's square is 1680 pixels wide, and 60 in from the top and the left.
 fn color_in(picture: Picture, point: Point) -> TestColor {

@@ -1,6 +1,7 @@
-import test_tabs { becomes_true, css, role, wait }
+import test_tabs { css, role, wait }
 import ./helpers {
-  color_at, mineral_of, open_page, open_with_slabs, press_at, seed_states, wait_until_solid,
+  color_at, download_picture, mineral_of, open_page, open_with_slabs, press_at, seed_states,
+  wait_until_solid,
 }
 import ./rules/level { Level }
 import ./rules/point { Point }
@@ -25,9 +26,7 @@ test "the slab that was just finished can be saved as a picture" {
   tab = open_page("/?flask=2")
   press_at(tab, [0, 60])
   wait_until_solid()
-  tab.click("Save picture")
-  expect becomes_true(5s, () => tab.downloads().size == 1)
-  picture = tab.downloads()[0]
+  picture = download_picture(tab)
   expect picture.name == "seeds-in-the-flask-2.png" and picture.body[1..4] == "PNG".bytes
   expect picture.body.be32(16) == 1800 and picture.body.be32(20) == 2100
 }
