@@ -142,6 +142,7 @@ pub fn Round.press(edit self) {
 
 pub fn Round.tick(edit self) {
   claim @clock == old @clock + 1 and @drops == old @drops and identical(@setup, old @setup)
+  claim if old @is_over() { @is_over() }
 
   @clock += 1
   @flask.grow()
