@@ -40,6 +40,8 @@ test flask_behind {
   "wild-0"     => ([285, 342, 406, 520, 634], 2759107652, 3270224623, 937481070)
   "wild-3"     => ([221, 276, 394, 503, 573], 1007290936, 2838095855, 1542202840)
   "wild-4821"  => ([190, 268, 391, 538], 1031604607, 2759785632, 2498907159)
+  // This is one of nine wild flasks for which every draft is short of flecks.
+  "wild-11739" => ([275, 397, 466, 592, 716], 4002754388, 241830350, 1959851400)
   "wild-99999" => ([269, 348, 460, 524, 620], 2883740083, 3539465138, 319350158)
   "0000-01-01" => ([216, 294, 397, 503], 2074965137, 1961992731, 4238477253)
   "2027-01-09" => ([241, 331, 448, 542], 3599189038, 3278714559, 2936681512)
