@@ -62,7 +62,13 @@ pub fn Slab.regrown(self) -> Flask {
 }
 
 // What `caught` should be. Saved text may say anything, but finding out means growing the slab.
-fn Slab.true_count(self) -> Size { count_caught(@flecks, @regrown()) }
+fn Slab.true_count(self) -> Size {
+  claim if @regrown() returns flask {
+    result == @flecks.count(fleck => flask.mineral_at(fleck.cell) == fleck.mineral)
+  }
+
+  count_caught(@flecks, @regrown())
+}
 
 // Whether a game could have ended like this, as far as can be told without growing it.
 fn Slab.is_possible(self) -> Bool {
