@@ -143,3 +143,22 @@ test "a slab is kept even if the last seed itself fills the last liquid cell" {
   wait(500ms)
   expect tiles(tab)[11] == "Cloudy · 6 of 21 flecks"
 }
+
+test "a slab that can't be read costs no other, then or at the next save" {
+  set_time_limit(120s)
+  damaged = first_lesson_claiming(3).replace("ruby", "opal")
+  tab = open_tampered(damaged)
+  expect tiles(tab)[0] == "Still liquid" and tiles(tab)[11] == "Cloudy · 3 of 21 flecks"
+  waste_the_flask(tab)
+  tab.reload()
+  expect tiles(tab)[0] == "Cloudy · 3 of 6 flecks" and tiles(tab)[11] == "Cloudy · 3 of 21 flecks"
+
+  // The text that held it is put aside, in case another version of the game can read it.
+  expect tab.stored(:local, "cabinet.replaced") is some(text) and text.contains(damaged)
+}
+
+test "a slab that's saved under another spelling of a flask's name doesn't show that flask twice" {
+  tab = open_page("/?flask=1")
+  tab.store(:local, "cabinet", old_cabinet.replace(`"12":`, `"wild-06":`))
+  expect tab.texts(css(".tile .title"))[12..] == ["No. 6"]
+}
