@@ -82,3 +82,35 @@ test "a new slab is weighed against what the kept one really caught" {
   collection.offer("1", scoring(3))
   expect collection.slabs["1"] == scoring(3)
 }
+
+// The slab's text with another value in place of each field in turn, and in place of the whole.
+fn damaged_copies(slab: Slab, value: Str) -> List<Text> {
+  text = json.encode(slab)
+  var copies: List<Text> = [Text(value)]
+  for at, byte in text.bytes {
+    if byte == ':' {
+      copies.push(text[..=at] + value + `,"was":` + text[at + 1..])
+    }
+  }
+
+  copies
+}
+
+test "whatever one entry of a saved cabinet holds, the others are read as they were" {
+  set_time_limit(120s)
+  value = each("null", "true", "-1", "0", "99999", "1.5", "1e400", `"opal"`, "[]", "[0]", `{}`)
+  for damaged in damaged_copies(claiming(3), value) {
+    text = old_cabinet.replace(`"12":`, `"2":` + damaged + `,"12":`)
+    var cabinet = Collection.from_saved(text) else Collection {}
+    cabinet.discard("2")
+    expect json.encode(cabinet) == json.encode(old_collection())
+  }
+}
+
+test "whatever name an entry has, each of the extras is listed once and has a slab" (number: u8) {
+  var collection = old_collection()
+  collection.keep(each("", "wild-", "wild-0", "wild-+", "wild--") + "{number}", claiming(3))
+  extras = collection.extras()
+  expect extras.has(:wild(6)) and Set.of(extras).size == extras.size
+  expect extras.all(level => collection.best(level) is not none)
+}
