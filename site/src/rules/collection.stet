@@ -83,12 +83,26 @@ fn Slab.is_blank(self) -> Bool { @crystals.is_empty() or @flecks.is_empty() }
 pub data Collection { slabs: Map<Text, Slab> = Map() }
 pub Collection is Json
 
-// Reads the saved text. Growing every slab would slow a large cabinet, so this only recounts those
-// whose score is impossible. A bad slab never makes the others unreadable.
+// Reads the saved text. A bad slab never makes the others unreadable.
 pub fn Collection.from_saved(text: Str) -> Collection? {
-  (try json.try_decode<Collection>(text)).tidied()
+  (json.try_decode<Collection>(text) else try salvaged(text)).tidied()
 }
 
+// A saved collection whose slabs are still text.
+data Unread is Json { slabs: Map<Text, json.RawJson> }
+
+// The slabs that can be read, out of a collection that can't be read as a whole.
+fn salvaged(text: Str) -> Collection? {
+  var slabs = Map<Text, Slab>()
+  for slug, saved in (try json.try_decode<Unread>(text)).slabs {
+    if json.try_decode<Slab>(saved.text()) is some(slab) { slabs[slug] = slab }
+  }
+
+  Collection { slabs }
+}
+
+// Growing every slab would slow a large cabinet, so this only recounts those whose score is
+// impossible.
 fn Collection.tidied(self) -> Collection {
   claim every _, slab in result.slabs { slab.is_possible() }
   claim every key, slab in @slabs {
@@ -162,9 +176,11 @@ pub fn Collection.suggestion(self) -> Level? {
   all_lessons().first_where(level => not @is_flawless(level))
 }
 
-// The daily and wild flasks that have a slab, with the latest to be added first.
+// The daily and wild flasks that have a slab, with the latest to be added first. An address may
+// spell a slug in other ways, as in "wild-06", but a slab is only looked for under the usual one.
 pub fn Collection.extras(self) -> List<Level> {
   @slabs.keys()
+    .filter(slug => Level.from_slug(slug)?.slug() == slug)
     .filter_map(slug => Level.from_slug(slug))
     .filter(level => level is not :lesson(_))
     .reversed()
