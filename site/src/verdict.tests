@@ -53,3 +53,14 @@ test "a late press costs some flecks, and the verdict says how many" {
   expect score(tab) == "7 of 9 caught, 2 lost"
   expect verdict(tab) == ["Fine", "2 flecks ended up in the wrong color."]
 }
+
+test "a slab that the browser couldn't save isn't said to be in the cabinet" {
+  set_time_limit(120s)
+  tab = open_page("/?flask=1")
+  tab.set_storage_full(true)
+  press_at(tab, [0, 0])
+  wait_until_solid()
+  expect tab.stored(:local, "cabinet") is none
+  expect tab.texts(css(".verdict small"))
+    == ["This browser couldn't store the slab. Save its picture to keep it."]
+}
