@@ -1,18 +1,13 @@
 // How real time and input become ticks. Each test reads the slab that the page saved, which gives
 // the tick and the cell of every seed exactly.
-import json
-import test_tabs { BrowserTab, wait }
-import ./helpers { open_page, press_at, the_flask, wait_until_solid }
-import ./rules/collection { Collection, Slab }
+import test_tabs { wait }
+import ./helpers { open_page, press_at, saved_slab, the_flask, wait_until_solid }
+import ./rules/collection { Slab }
 import ./rules/level { Level }
 import ./rules/puzzle { count_caught }
 import ./rules/round { play }
 
 with test_tabs
-
-fn saved_slab(tab: BrowserTab, level: Level) -> Slab? {
-  json.decode<Collection>(try tab.stored(:local, "cabinet")).best(level)
-}
 
 fn slab_of(level: Level, presses: [Int]) -> Slab {
   puzzle = level.puzzle()

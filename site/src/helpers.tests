@@ -36,6 +36,11 @@ pub fn open_with_slabs(address: Str, levels: [Level]) -> BrowserTab {
   tab
 }
 
+// The level's slab as the browser has really stored it, whatever the page shows.
+pub fn saved_slab(tab: BrowserTab, level: Level) -> Slab? {
+  json.decode<Collection>(try tab.stored(:local, "cabinet")).best(level)
+}
+
 // Presses Space at each of these ticks, counting from now.
 pub fn press_at(tab: BrowserTab, ticks: [Int]) {
   var elapsed_ms = 0

@@ -1,5 +1,5 @@
 import test_tabs { BrowserTab, css, wait }
-import ./helpers { open_page, press_at, score, seed_states, solve, wait_until_solid }
+import ./helpers { open_page, press_at, saved_slab, score, seed_states, solve, wait_until_solid }
 
 with test_tabs
 
@@ -63,4 +63,21 @@ test "a slab that the browser couldn't save isn't said to be in the cabinet" {
   expect tab.stored(:local, "cabinet") is none
   expect tab.texts(css(".verdict small"))
     == ["This browser couldn't store the slab. Save its picture to keep it."]
+}
+
+test "the verdict says that a slab is in the cabinet just when it's stored, as room comes and goes" {
+  set_time_limit(180s)
+  tab = open_page("/?flask=1")
+  for i, is_full in [each(false, true), each(false, true), false] {
+    tab.set_storage_full(is_full)
+    earlier = saved_slab(tab, :lesson(1))
+
+    // Each try has the same score and a different picture, so each should replace the last.
+    press_at(tab, [30 * i, 30 * i])
+    wait_until_solid()
+    is_stored = saved_slab(tab, :lesson(1)) != earlier
+    expect is_stored == not is_full
+    expect tab.is_visible("This slab is now in your cabinet.") == is_stored
+    tab.press("r")
+  }
 }
