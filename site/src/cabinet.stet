@@ -7,6 +7,9 @@ live saved = storage.slot("cabinet", Collection {}, from_text: Collection.from_s
 
 pub live kept = @saved.value
 
+// After a save fails, `kept` still shows the change, but only until the page is left.
+pub live is_stored = not @saved.has_failed
+
 pub fn keep(level: Level, slab: Slab) { @saved.change(it => it.offer(level.slug(), slab)) }
 
 pub fn discard(level: Level) { @saved.change(it => it.discard(level.slug())) }

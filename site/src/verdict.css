@@ -6,5 +6,6 @@ p { margin: 0 0 0.3rem; color: var(--soft); }
 .choices { display: grid; grid-template-columns: 1fr 1fr; gap: 0.5rem; }
 .choices > button { min-height: 2.75rem; }
 small { color: var(--soft); text-align: center; }
+.unstored { color: var(--alarm); }
 
 @keyframes appear { from { opacity: 0; } }

@@ -58,8 +58,12 @@ pub view Verdict() {
         <CopyLink class="ghost" level={game.session.level}/>
       }
     </div>
-    if @is_kept {
+    if @is_kept and cabinet.is_stored {
       <small>"This slab is now in " <a href="#cabinet">"your cabinet"</a> "."</small>
+    } else if @is_kept {
+      <small class="unstored">
+        "This browser couldn't store the slab. Save its picture to keep it."
+      </small>
     }
   </div>
 }
