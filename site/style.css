@@ -39,8 +39,9 @@ html, body { background: var(--night); }
   text-transform: uppercase;
 }
 
-button:not(.primary, .ghost, .plain) { background-color: #1d2b4b; }
-button:not(.primary, .ghost, .plain):hover, button.ghost:hover { background-color: #27385f; }
+/* Stet's own notices are outside the page, and light, so their buttons are left alone. */
+:where(.page) button:not(.primary, .ghost, .plain) { background-color: #1d2b4b; }
+:where(.page) button:not(.primary, .ghost, .plain):hover, button.ghost:hover { background-color: #27385f; }
 button.ghost[aria-pressed="true"] { background-color: #1d2b4b; }
 .primary.main { height: 3.4rem; font-size: 1.1rem; }
 
