@@ -1,7 +1,7 @@
 import test_tabs { css, role, wait }
 import ./helpers {
-  color_at, download_picture, mineral_of, open_page, open_with_slabs, press_at, seed_states,
-  wait_until_solid,
+  color_at, download_picture, mineral_of, open_page, open_with_slabs, press_at, saved_slab,
+  seed_states, wait_until_solid,
 }
 import ./rules/level { Level }
 import ./rules/point { Point }
@@ -47,4 +47,21 @@ test "a discarded slab can be brought back" {
   tab.click("Undo")
   expect tab.count(css(".tile")) == 13 and tab.count(css(".tile canvas")) == 2
   expect tab.count(role(:dialog)) == 0
+}
+
+test "Undo doesn't cost the player an equally good slab that they've finished meanwhile" {
+  set_time_limit(120s)
+  tab = open_with_slabs("/?flask=1", [:lesson(1)])
+  discarded = saved_slab(tab, :lesson(1))
+
+  // Both presses are a little late, which gives another flawless slab.
+  press_at(tab, [275, 430])
+  tab.click("Look at First Frost")
+  tab.click("Discard")
+  tab.click("Carry on")
+  wait(8s)
+  newer = saved_slab(tab, :lesson(1))
+  expect newer?.caught == 6 and newer != discarded
+  tab.click("Undo")
+  expect saved_slab(tab, :lesson(1)) == newer
 }
