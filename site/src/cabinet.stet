@@ -14,4 +14,6 @@ pub fn keep(level: Level, slab: Slab) { @saved.change(it => it.offer(level.slug(
 
 pub fn discard(level: Level) { @saved.change(it => it.discard(level.slug())) }
 
+pub fn restore(level: Level, slab: Slab) { @saved.change(it => it.restore(level.slug(), slab)) }
+
 pub fn recount(level: Level) { @saved.change(it => it.recount(level.slug())) }

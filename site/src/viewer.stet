@@ -13,7 +13,7 @@ action discard(level: Level, slab: Slab) {
 
   cabinet.discard(level)
   if await toasts.show_with_button("Discarded {level.title()}.", "Undo") {
-    cabinet.keep(level, slab)
+    cabinet.restore(level, slab)
   }
 }
 

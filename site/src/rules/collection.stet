@@ -165,6 +165,18 @@ pub fn Collection.discard(edit self, slug: Str) {
   @slabs.retain((key, _) => key != slug)
 }
 
+// Undoes the discarding of a slab. Any slab that's there now is the newer one, so it wins a tie.
+pub fn Collection.restore(edit self, slug: Str, slab: Slab) {
+  claim if (old @slabs).get(slug) is some(newer) and newer.true_count() returns caught {
+    @slabs.get(slug) == (if caught >= slab.caught { Slab { ..newer, caught } } else { slab })
+  }
+
+  claim if not (old @slabs).has(slug) { @slabs.get(slug) == slab }
+  claim every key: Text { key == slug or @slabs.get(key) == (old @slabs).get(key) }
+
+  @offer(slug, slab)
+}
+
 pub fn Collection.best(self, level: Level) -> read Slab? { @slabs.get(level.slug()) }
 
 pub fn Collection.is_flawless(self, level: Level) -> Bool { @best(level)?.grade() == :flawless }

@@ -1,4 +1,5 @@
 import ./pins { old_cabinet }
+import ./seed { Seed }
 import ./session { Session }
 
 fn finished(level: Level, seconds_between_presses: F64) -> Session {
@@ -113,4 +114,38 @@ test "whatever name an entry has, each of the extras is listed once and has a sl
   extras = collection.extras()
   expect extras.has(:wild(6)) and Set.of(extras).size == extras.size
   expect extras.all(level => collection.best(level) is not none)
+}
+
+// A slab of one ruby, which catches just the ruby flecks of the three.
+data Try { facing: lattice.Direction, is_ruby: [Bool; 3] }
+
+fn Try.slab(self) -> Slab {
+  ruby = Seed { mineral: :ruby, facing: @facing }
+  Slab {
+    crystals: [Crystal { seed: ruby, origin: lattice.middle, born: 0 }],
+    flecks: @is_ruby.map(is_ruby => Fleck {
+      cell: lattice.middle,
+      mineral: if is_ruby { :ruby } else { :emerald },
+    }),
+    caught: @is_ruby.count(is_ruby => is_ruby),
+  }
+}
+
+test "after Undo, a flask has the slab that it would have had without the discard" (
+  first: Try,
+  meanwhile: [Try?; 2],
+) {
+  set_time_limit(120s)
+  var untouched = Collection {}
+  untouched.offer("1", first.slab())
+  var undone = copy untouched
+  undone.discard("1")
+  for maybe in meanwhile {
+    later = maybe else continue
+    untouched.offer("1", later.slab())
+    undone.offer("1", later.slab())
+  }
+
+  undone.restore("1", first.slab())
+  expect undone == untouched
 }
