@@ -174,7 +174,9 @@ pub fn Collection.restore(edit self, slug: Str, slab: Slab) {
   claim if not (old @slabs).has(slug) { @slabs.get(slug) == slab }
   claim every key: Text { key == slug or @slabs.get(key) == (old @slabs).get(key) }
 
-  @offer(slug, slab)
+  @recount(slug)
+  if @slabs.get(slug) is some(newer) and newer.caught >= slab.caught { return }
+  @slabs[slug] = slab
 }
 
 pub fn Collection.best(self, level: Level) -> read Slab? { @slabs.get(level.slug()) }
