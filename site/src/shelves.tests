@@ -162,3 +162,11 @@ test "a slab that's saved under another spelling of a flask's name doesn't show 
   tab.store(:local, "cabinet", old_cabinet.replace(`"12":`, `"wild-06":`))
   expect tab.texts(css(".tile .title"))[12..] == ["No. 6"]
 }
+
+test "a slab that the last seed finishes is kept at once, even if there's no tick after it" {
+  set_time_limit(120s)
+  tab = open_page("/?flask=12")
+  press_at(tab, [60, 86, 87, 258, 424, 591, 1121])
+  tab.click("Try again")
+  expect tiles(tab)[11] == "Cloudy · 6 of 21 flecks"
+}
