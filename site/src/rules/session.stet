@@ -25,7 +25,8 @@ pub type Session {
   claim identical(@round.setup, @puzzle.setup)
   // A demonstration makes each of the solution's presses as its tick comes, and no others.
   claim if @is_demo { keeps_up(@round, @puzzle.solution) }
-  claim if @ended_at is not none { @round.is_over() }
+  // However a round ends, that's noted at once, which is when its slab is kept.
+  claim (@ended_at is not none) == @round.is_over()
   // Nothing that the player does changes the flask's level or its puzzle.
   claim every method {
     @level == (old self).level and identical(@puzzle, (old self).puzzle)
@@ -72,9 +73,6 @@ pub fn Session.advance(edit self, seconds: F64) {
   claim @round.clock >= old @round.clock and @is_demo == old @is_demo
   claim @is_demo or @round.drops == old @round.drops
 
-  // However a round ends, that's noted within a tick, which is when its slab is kept.
-  claim if @round.clock > old @round.clock { (@ended_at is not none) == @round.is_over() }
-
   is_waiting = @round.next_seed() is none and not @round.is_over()
   @fraction += seconds * F64(ticks_per_second) * (if is_waiting { hurry } else { 1.0 })
   while @fraction >= 1.0 {
@@ -85,7 +83,7 @@ pub fn Session.advance(edit self, seconds: F64) {
       @round.drops == old @round.drops
     }
 
-    invariant if @round.clock > old @round.clock { (@ended_at is not none) == @round.is_over() }
+    invariant (@ended_at is not none) == @round.is_over()
 
     @fraction -= 1.0
     @round.tick()
