@@ -125,11 +125,21 @@ pub fn catch_up(now: F64) {
 }
 
 fn advance(seconds: F64) {
-  // A press can end the round too, by filling the last cell, and the next tick notes that.
   had_ended = @session.ended_at is not none
 
   // Slow motion is for aiming, so it ends with the last seed.
   @session.advance(if @is_slow and @next_seed is not none { seconds / 2.0 } else { seconds })
+  keep_if_finished(had_ended)
+}
+
+// A seed can finish the slab too, by filling the last cell.
+fn drop_seed() {
+  had_ended = @session.ended_at is not none
+  @session.press()
+  keep_if_finished(had_ended)
+}
+
+fn keep_if_finished(had_ended: Bool) {
   if @session.ended_at is not none and not had_ended and not @session.is_demo {
     cabinet.keep(@session.level, @session.slab())
   }
@@ -145,6 +155,6 @@ pub fn press(time_stamp: F64) {
   } else if @session.is_demo and not @is_over {
     restart()
   } else {
-    @session.press()
+    drop_seed()
   }
 }

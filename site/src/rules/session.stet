@@ -63,9 +63,11 @@ pub fn Session.press(edit self) {
     @round.drops.map(drop => drop.tick) == was.drops.map(drop => drop.tick) + [was.clock]
   }
 
-  claim @round.clock == was.clock and @is_demo == old @is_demo and @ended_at == old @ended_at
+  claim @round.clock == was.clock and @is_demo == old @is_demo
 
-  if not @is_demo { @round.press() }
+  if @is_demo { return }
+  @round.press()
+  if @ended_at is none and @round.is_over() { @ended_at = @round.clock }
 }
 
 pub fn Session.advance(edit self, seconds: F64) {
