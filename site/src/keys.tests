@@ -1,5 +1,5 @@
-import test_tabs { role }
-import ./helpers { open_page, seed_states }
+import test_tabs { BrowserTab, css, role }
+import ./helpers { open_page, seed_states, the_flask }
 
 with test_tabs
 
@@ -53,4 +53,17 @@ test "the sound stays off after a reload, until M turns it on" {
   expect tab.is_visible("Turn sound on")
   tab.press("m")
   expect tab.is_visible("Turn sound off")
+}
+
+// With nothing in focus, the page only gets a copy of a key's event, which is stamped when it's
+// handled and not when the key went down. On a busy device, that makes a seed fall late.
+fn hears_keys_on_time(tab: BrowserTab) -> Bool { tab.count(css(".page:focus-within")) == 1 }
+
+test "Space keeps its own time in a flask that's opened by a link, and after a click on the flask" {
+  tab = open_page("/?flask=2")
+  expect hears_keys_on_time(tab)
+  tab.click(the_flask())
+  expect hears_keys_on_time(tab)
+  tab.press("space")
+  expect seed_states(tab) == ["Citrine, dropped", "Ruby, wasted"]
 }
