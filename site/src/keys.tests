@@ -1,5 +1,5 @@
 import test_tabs { BrowserTab, css, role }
-import ./helpers { open_page, seed_states, the_flask }
+import ./helpers { open_page, open_with_slabs, seed_states, the_flask }
 
 with test_tabs
 
@@ -66,4 +66,42 @@ test "Space keeps its own time in a flask that's opened by a link, and after a c
   expect hears_keys_on_time(tab)
   tab.press("space")
   expect seed_states(tab) == ["Citrine, dropped", "Ruby, wasted"]
+}
+
+test "wherever the player clicks, and after any of the buttons, keys still keep their own time" {
+  set_time_limit(180s)
+  tab = open_with_slabs("/?flask=2", [:lesson(1)])
+  for target in [
+    the_flask(),
+    css(".advice"),
+    css(".seeds"),
+    css(".flecks p"),
+    css("#cabinet h2", text: "Your cabinet"),
+    "Start over",
+    "Pause",
+    "Slow",
+    "Hints",
+    "Show me",
+    "My turn",
+    "Turn sound off",
+    "Cabinet",
+    "How to play",
+    "Close",
+    "Look at First Frost",
+    "Close",
+    "Look at First Frost",
+    "Discard",
+    "Undo",
+    css(".tile", showing: "Twins"),
+    "Daily",
+    "Wild",
+    "Seeds in the Flask",
+    the_flask(),
+  ] {
+    tab.click(target)
+    expect hears_keys_on_time(tab)
+  }
+
+  tab.reload()
+  expect hears_keys_on_time(tab)
 }
