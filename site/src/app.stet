@@ -15,8 +15,10 @@ import ./welcome { Welcome }
 // it at the last frame.
 claim before Session.press { game.catch_up returned _ }
 
+// The page takes the focus when a click gives it to nothing else. With nothing in focus, it would
+// only get a copy of each key's event, with a later time stamp.
 view Page() {
-  <div class="page dark" on.keydown={keys.on_key(event)}>
+  <div class="page dark" tabindex="-1" on.keydown={keys.on_key(event)}>
     <Masthead/>
     <main>
       <div class="bench">

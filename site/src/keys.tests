@@ -57,7 +57,7 @@ test "the sound stays off after a reload, until M turns it on" {
 
 // With nothing in focus, the page only gets a copy of a key's event, which is stamped when it's
 // handled and not when the key went down. On a busy device, that makes a seed fall late.
-fn hears_keys_on_time(tab: BrowserTab) -> Bool { tab.count(css(".page:focus-within")) == 1 }
+fn hears_keys_on_time(tab: BrowserTab) -> Bool { tab.count(css(".page:focus, .page :focus")) == 1 }
 
 test "Space keeps its own time in a flask that's opened by a link, and after a click on the flask" {
   tab = open_page("/?flask=2")
