@@ -109,6 +109,17 @@ fn Collection.tidied(self) -> Collection {
     if slab.is_possible() { result.slabs.get(key) == slab }
   }
 
+  // A false score never costs the player the picture, and no slab comes from nowhere.
+  claim every key, slab in @slabs {
+    if slab.crystals.size > 0 and slab.flecks.size > 0 {
+      result.slabs.get(key) is some(now)
+        and now.crystals == slab.crystals
+        and now.flecks == slab.flecks
+    }
+  }
+
+  claim every key, _ in result.slabs { @slabs.has(key) }
+
   var slabs = Map<Text, Slab>()
   for slug, slab in @slabs {
     if slab.is_blank() { continue }
@@ -137,7 +148,7 @@ pub fn Collection.offer(edit self, slug: Str, slab: Slab) {
   }
 
   claim if not (old @slabs).has(slug) { @slabs.get(slug) == slab }
-  claim every key, was in old @slabs { key == slug or @slabs.get(key) == was }
+  claim every key: Text { key == slug or @slabs.get(key) == (old @slabs).get(key) }
 
   @recount(slug)
   @keep(slug, slab)
@@ -150,7 +161,7 @@ pub fn Collection.keep(edit self, slug: Str, take slab: Slab) {
 
   // Playing again never costs the player a better slab, or the slab of another level.
   claim every key, was in old @slabs { @slabs.get(key) is some(now) and now.caught >= was.caught }
-  claim every key, was in old @slabs { key == slug or @slabs.get(key) == was }
+  claim every key: Text { key == slug or @slabs.get(key) == (old @slabs).get(key) }
 
   if @slabs.get(slug) is some(best) and best.caught > slab.caught { return }
   @slabs[slug] = slab
