@@ -27,7 +27,7 @@ test "each lesson has all its flecks, and forgives any one press that's a little
   // The help promises a way that starts in the first five seconds.
   expect puzzle.solution[0] <= 5 * 60
   for i in 0..puzzle.solution.size {
-    for error in [-recipe.slack, -recipe.slack / 2, recipe.slack / 2, recipe.slack] {
+    for error in -recipe.slack..=recipe.slack {
       var presses = copy puzzle.solution
       presses[i] += error
       expect is_won(puzzle, presses)
