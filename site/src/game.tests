@@ -1,23 +1,10 @@
 // How real time and input become ticks. Each test reads the slab that the page saved, which gives
 // the tick and the cell of every seed exactly.
 import test_tabs { wait }
-import ./helpers { open_page, press_at, saved_slab, the_flask, wait_until_solid }
-import ./rules/collection { Slab }
+import ./helpers { open_page, press_at, saved_slab, slab_of, the_flask, wait_until_solid }
 import ./rules/level { Level }
-import ./rules/puzzle { count_caught }
-import ./rules/round { play }
 
 with test_tabs
-
-fn slab_of(level: Level, presses: [Int]) -> Slab {
-  puzzle = level.puzzle()
-  flask = play(puzzle.setup, presses).flask
-  Slab {
-    crystals: flask.crystals,
-    flecks: puzzle.flecks,
-    caught: count_caught(puzzle.flecks, flask),
-  }
-}
 
 // A test's wait always ends with a frame, so the gap between two is left to rules/stopwatch.tests.
 test "a press gets its exact tick, whether it's a key, a click or a tap" {

@@ -4,6 +4,7 @@ import ./paint/tools { half_width }
 import ./rules/collection { Collection, Slab }
 import ./rules/level { Level }
 import ./rules/point { Point }
+import ./rules/puzzle { count_caught }
 import ./rules/round { play }
 import ./rules/seed { Mineral }
 
@@ -16,6 +17,17 @@ pub fn open_page(address: Str) -> BrowserTab {
   tab.set_frame_rate(4)
   tab.visit(address)
   tab
+}
+
+// The slab that a player gets by pressing at these ticks, and waiting until it's solid.
+pub fn slab_of(level: Level, presses: [Int]) -> Slab {
+  puzzle = level.puzzle()
+  flask = play(puzzle.setup, presses).flask
+  Slab {
+    crystals: flask.crystals,
+    flecks: puzzle.flecks,
+    caught: count_caught(puzzle.flecks, flask),
+  }
 }
 
 // Opens the page for a player who has already solved these levels.
@@ -70,6 +82,8 @@ pub fn download_picture(tab: BrowserTab) -> TestFile {
 }
 
 pub fn seed_states(tab: BrowserTab) -> List<Text> { tab.texts(css(".seeds li")) }
+
+pub fn tiles(tab: BrowserTab) -> List<Text> { tab.texts(css(".tile small")) }
 
 pub fn score(tab: BrowserTab) -> Text { tab.texts(css(".flecks p")).join("") }
 

@@ -1,14 +1,12 @@
 import json
 import test_tabs { BrowserTab, css, wait }
-import ./helpers { color_at, mineral_of, open_page, press_at, seed_states, solve, wait_until_solid }
+import ./helpers { color_at, mineral_of, open_page, press_at, seed_states, solve, tiles, wait_until_solid }
 import ./rules/collection { Collection, Slab }
 import ./rules/level { Level }
 import ./rules/pins { old_cabinet }
 import ./rules/point { Point }
 
 with test_tabs
-
-fn tiles(tab: BrowserTab) -> List<Text> { tab.texts(css(".tile small")) }
 
 fn waste_the_flask(tab: BrowserTab) {
   press_at(tab, [0, 0, 0, 0, 0])
