@@ -1,6 +1,8 @@
 // When a try's slab reaches the cabinet, and which slab the cabinet keeps.
 import test_tabs { css, wait }
-import ./helpers { open_page, press_at, saved_slab, score, slab_of, tiles, wait_until_solid }
+import ./helpers {
+  open_page, press_at, saved_slab, score, seed_states, slab_of, tiles, wait_until_solid,
+}
 
 with test_tabs
 
@@ -56,4 +58,30 @@ test "a slab that's discarded while it's setting stays discarded" {
   wait_until_solid()
   expect tab.texts(css(".verdict h3")) == ["Flawless"] and tab.count(css(".verdict small")) == 0
   expect tiles(tab)[4] == "Still liquid" and saved_slab(tab, :lesson(5)) is none
+}
+
+type Exit = watch | next | start_over | show_me | another_flask | back | reload | close
+
+test "however the player leaves after the last seed, the cabinet has the slab as it would set" {
+  set_time_limit(120s)
+  tab = open_page("/?flask=2")
+  tab.click(css(".tile", showing: "First Frost"))
+
+  // The last seed grows in one of these, and is wasted in the other.
+  presses: List<Int> = [30, each(150, 31)]
+  press_at(tab, presses)
+  expect seed_states(tab)[1]
+    == if presses[1] == 31 { "Sapphire, wasted" } else { "Sapphire, dropped" }
+  match each(Exit.all) {
+    :watch => wait_until_solid()
+    :next => tab.press("n")
+    :start_over => tab.click("Start over")
+    :show_me => tab.click("Show me")
+    :another_flask => tab.click("Daily")
+    :back => tab.back()
+    :reload => tab.reload()
+    :close => tab.close()
+  }
+
+  expect saved_slab(open_page("/?flask=3"), :lesson(1)) == slab_of(:lesson(1), presses)
 }

@@ -1,5 +1,6 @@
 // A level as it's being played. This turns real time into a round's ticks.
 import ./collection { Slab }
+import ./flask { Flask }
 import ./level { Level }
 import ./puzzle { Puzzle, catches_all, count_caught, rewards }
 import ./round { Drop, Round }
@@ -75,6 +76,11 @@ pub fn Session.advance(edit self, seconds: F64) {
   claim @round.clock >= old @round.clock and @is_demo == old @is_demo
   claim @is_demo or @round.drops == old @round.drops
 
+  // Once no seed is left to fall, the crystals are the ones that the flask will set with.
+  claim if old @round.next_seed() is none {
+    @round.next_seed() is none and @round.flask.crystals == old @round.flask.crystals
+  }
+
   is_waiting = @round.next_seed() is none and not @round.is_over()
   @fraction += seconds * F64(ticks_per_second) * (if is_waiting { hurry } else { 1.0 })
   while @fraction >= 1.0 {
@@ -113,6 +119,13 @@ pub fn Session.caught(self) -> Size {
 
 pub fn Session.slab(self) -> Slab {
   claim result.crystals == @round.flask.crystals and result.flecks == @puzzle.flecks
+
+  // Its score is the one that these crystals set with, even if they're still growing.
+  claim every set: Flask {
+    if set.is_solid() and set.crystals == result.crystals {
+      result.caught == result.flecks.count(fleck => set.mineral_at(fleck.cell) == fleck.mineral)
+    }
+  }
 
   // Grown again, it's the slab that was played, and its score is what that picture shows.
   claim if @round.is_over() and result.regrown() returns flask {
