@@ -125,22 +125,23 @@ pub fn catch_up(now: F64) {
 }
 
 fn advance(seconds: F64) {
-  had_ended = @session.ended_at is not none
+  had_seed = @next_seed is not none
 
   // Slow motion is for aiming, so it ends with the last seed.
-  @session.advance(if @is_slow and @next_seed is not none { seconds / 2.0 } else { seconds })
-  keep_if_finished(had_ended)
+  @session.advance(if @is_slow and had_seed { seconds / 2.0 } else { seconds })
+  offer_if_decided(had_seed)
 }
 
-// A seed can finish the slab too, by filling the last cell.
 fn drop_seed() {
-  had_ended = @session.ended_at is not none
+  had_seed = @next_seed is not none
   @session.press()
-  keep_if_finished(had_ended)
+  offer_if_decided(had_seed)
 }
 
-fn keep_if_finished(had_ended: Bool) {
-  if @session.ended_at is not none and not had_ended and not @session.is_demo {
+// Nothing can change a slab once the last seed has fallen, or the flask has set without it. It's
+// offered in just that step, so that it's safe if the player leaves, and a discard is final.
+fn offer_if_decided(had_seed: Bool) {
+  if had_seed and @next_seed is none and not @session.is_demo {
     cabinet.keep(@session.level, @session.slab())
   }
 }

@@ -1,6 +1,8 @@
 import json
 import test_tabs { BrowserTab, css, wait }
-import ./helpers { color_at, mineral_of, open_page, press_at, seed_states, solve, tiles, wait_until_solid }
+import ./helpers {
+  color_at, mineral_of, open_page, press_at, seed_states, solve, tiles, wait_until_solid,
+}
 import ./rules/collection { Collection, Slab }
 import ./rules/level { Level }
 import ./rules/pins { old_cabinet }

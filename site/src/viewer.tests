@@ -54,12 +54,13 @@ test "Undo doesn't cost the player an equally good slab that they've finished me
   tab = open_with_slabs("/?flask=1", [:lesson(1)])
   discarded = saved_slab(tab, :lesson(1))
 
-  // Both presses are a little late, which gives another flawless slab.
-  press_at(tab, [275, 430])
+  // Both presses are a little late, at 275 and 430, which gives another flawless slab.
+  press_at(tab, [275])
   tab.click("Look at First Frost")
   tab.click("Discard")
   tab.click("Carry on")
-  wait(8s)
+  press_at(tab, [430 - 275])
+  wait(5s)
   newer = saved_slab(tab, :lesson(1))
   expect newer?.caught == 6 and newer != discarded
   tab.click("Undo")

@@ -62,7 +62,7 @@ pub fn Slab.regrown(self) -> Flask {
 }
 
 // What `caught` should be. Saved text may say anything, but finding out means growing the slab.
-fn Slab.true_count(self) -> Size {
+pub fn Slab.true_count(self) -> Size {
   claim if @regrown() returns flask {
     result == @flecks.count(fleck => flask.mineral_at(fleck.cell) == fleck.mineral)
   }

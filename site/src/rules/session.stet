@@ -1,6 +1,6 @@
 // A level as it's being played. This turns real time into a round's ticks.
 import ./collection { Slab }
-import ./flask { Flask }
+import ./flask { Flask, same_crystals_same_slab }
 import ./level { Level }
 import ./puzzle { Puzzle, catches_all, count_caught, rewards }
 import ./round { Drop, Round }
@@ -26,7 +26,7 @@ pub type Session {
   claim identical(@round.setup, @puzzle.setup)
   // A demonstration makes each of the solution's presses as its tick comes, and no others.
   claim if @is_demo { keeps_up(@round, @puzzle.solution) }
-  // However a round ends, that's noted at once, which is when its slab is kept.
+  // However a round ends, that's noted at once.
   claim (@ended_at is not none) == @round.is_over()
   // Nothing that the player does changes the flask's level or its puzzle.
   claim every method {
@@ -117,6 +117,7 @@ pub fn Session.caught(self) -> Size {
   count_caught(@puzzle.flecks, @round.flask)
 }
 
+// The slab as it will set if no more seeds fall. Until it's solid, that means growing it ahead.
 pub fn Session.slab(self) -> Slab {
   claim result.crystals == @round.flask.crystals and result.flecks == @puzzle.flecks
 
@@ -124,6 +125,10 @@ pub fn Session.slab(self) -> Slab {
   claim every set: Flask {
     if set.is_solid() and set.crystals == result.crystals {
       result.caught == result.flecks.count(fleck => set.mineral_at(fleck.cell) == fleck.mineral)
+    }
+  } by {
+    if set.is_solid() and set.crystals == result.crystals and @round.is_over() {
+      same_crystals_same_slab(set, @round.flask)
     }
   }
 
@@ -134,5 +139,6 @@ pub fn Session.slab(self) -> Slab {
         == result.flecks.count(fleck => flask.mineral_at(fleck.cell) == fleck.mineral)
   }
 
-  Slab { crystals: @round.flask.crystals, flecks: @puzzle.flecks, caught: @caught() }
+  so_far = Slab { crystals: @round.flask.crystals, flecks: @puzzle.flecks, caught: @caught() }
+  if @round.is_over() { so_far } else { Slab { ..so_far, caught: so_far.true_count() } }
 }
