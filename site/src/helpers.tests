@@ -48,6 +48,13 @@ pub fn open_with_slabs(address: Str, levels: [Level]) -> BrowserTab {
   tab
 }
 
+// Saves a cabinet with just this slab, as another tab would.
+pub fn store_slab(tab: BrowserTab, level: Level, slab: Slab, is_heard: Bool = true) {
+  var collection = Collection {}
+  collection.keep(level.slug(), slab)
+  tab.store(:local, "cabinet", json.encode(collection), is_heard: is_heard)
+}
+
 // The level's slab as the browser has really stored it, whatever the page shows.
 pub fn saved_slab(tab: BrowserTab, level: Level) -> Slab? {
   json.decode<Collection>(try tab.stored(:local, "cabinet")).best(level)

@@ -1,5 +1,7 @@
 import test_tabs { BrowserTab, css, wait }
-import ./helpers { open_page, press_at, saved_slab, score, seed_states, solve, wait_until_solid }
+import ./helpers {
+  open_page, press_at, saved_slab, score, seed_states, slab_of, solve, store_slab, wait_until_solid,
+}
 
 with test_tabs
 
@@ -80,4 +82,50 @@ test "the verdict says that a slab is in the cabinet just when it's stored, as r
     expect tab.is_visible("This slab is now in your cabinet.") == is_stored
     tab.press("r")
   }
+}
+
+fn cabinet_note(tab: BrowserTab) -> List<Text> { tab.texts(css(".verdict small")) }
+
+const swap = "Keep this one instead"
+
+fn play_first_lesson(tab: BrowserTab, presses: [Int]) {
+  tab.press("r")
+  press_at(tab, presses)
+  wait_until_solid()
+}
+
+test "an equally good slab only takes the kept one's place if the player asks" {
+  set_time_limit(120s)
+  (first, second) = (slab_of(:lesson(1), [271, 420]), slab_of(:lesson(1), [271, 480]))
+  tab = open_page("/?flask=1")
+  play_first_lesson(tab, [271, 420])
+  expect cabinet_note(tab) == ["This slab is now in your cabinet."] and not tab.is_visible(swap)
+  play_first_lesson(tab, [271, 480])
+  expect score(tab) == "6 of 6 caught" and first != second
+  expect saved_slab(tab, :lesson(1)) == first
+  expect cabinet_note(tab) == ["Your cabinet has one as good."]
+  tab.click(swap)
+  expect cabinet_note(tab) == ["This slab is now in your cabinet."] and not tab.is_visible(swap)
+  tab.reload()
+  expect saved_slab(tab, :lesson(1)) == second
+}
+
+test "there's nothing to swap for a worse slab, the very one that's kept, or a demonstration" {
+  set_time_limit(180s)
+  tab = open_page("/?flask=1")
+  play_first_lesson(tab, [271, 420])
+  play_first_lesson(tab, [271, 520])
+  expect score(tab) == "4 of 6 caught, 2 lost"
+  expect cabinet_note(tab).is_empty() and not tab.is_visible(swap)
+  expect saved_slab(tab, :lesson(1)) == slab_of(:lesson(1), [271, 420])
+  play_first_lesson(tab, [271, 420])
+  expect cabinet_note(tab) == ["This slab is now in your cabinet."] and not tab.is_visible(swap)
+
+  // The demonstration's slab is as good as this one, and different.
+  store_slab(tab, :lesson(1), slab_of(:lesson(1), [271, 480]))
+  expect tab.is_visible(swap)
+  tab.press("r")
+  tab.click("Show me")
+  wait(22s)
+  expect tab.is_visible("Like so") and cabinet_note(tab).is_empty() and not tab.is_visible(swap)
 }
