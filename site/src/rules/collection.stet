@@ -150,6 +150,14 @@ pub fn Collection.offer(edit self, slug: Str, slab: Slab) {
   claim if not (old @slabs).has(slug) { @slabs.get(slug) == slab }
   claim every key: Text { key == slug or @slabs.get(key) == (old @slabs).get(key) }
 
+  // The player never loses a picture unasked, except to one that caught more.
+  claim every key, was in old @slabs {
+    if was.true_count() returns caught {
+      @slabs.get(key) is some(now)
+        and (now.caught > caught or (now.crystals == was.crystals and now.flecks == was.flecks))
+    }
+  }
+
   @recount(slug)
   @keep(slug, slab)
 }

@@ -149,3 +149,15 @@ test "after Undo, a flask has the slab that it would have had without the discar
   undone.restore("1", first.slab())
   expect undone == untouched
 }
+
+test "of any run of tries, the cabinet has the first that caught the most" (tries: [Try; 4]) {
+  set_time_limit(120s)
+  slabs = tries.map(one => one.slab())
+  var collection = Collection {}
+  for slab in slabs { collection.offer("1", slab) }
+  expect collection.slabs.get("1") == first_of_the_best(slabs)
+}
+
+fn first_of_the_best(slabs: [Slab]) -> Slab? {
+  slabs.first_where(slab => slabs.all(other => other.caught <= slab.caught))
+}
