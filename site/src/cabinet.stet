@@ -10,7 +10,9 @@ pub live kept = @saved.value
 // After a save fails, `kept` still shows the change, but only until the page is left.
 pub live is_stored = not @saved.has_failed
 
-pub fn keep(level: Level, slab: Slab) { @saved.change(it => it.offer(level.slug(), slab)) }
+pub fn offer(level: Level, slab: Slab) { @saved.change(it => it.offer(level.slug(), slab)) }
+
+pub fn prefer(level: Level, slab: Slab) { @saved.change(it => it.prefer(level.slug(), slab)) }
 
 pub fn discard(level: Level) { @saved.change(it => it.discard(level.slug())) }
 

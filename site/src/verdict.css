@@ -8,4 +8,7 @@ p { margin: 0 0 0.3rem; color: var(--soft); }
 small { color: var(--soft); text-align: center; }
 .unstored { color: var(--alarm); }
 
+.tie { display: grid; grid-template-columns: 1fr 1fr; align-items: center; gap: 0.5rem; }
+.tie small { line-height: 1.25; text-wrap: balance; }
+
 @keyframes appear { from { opacity: 0; } }

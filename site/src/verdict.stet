@@ -9,8 +9,9 @@ live missed = game.session.puzzle.flecks.size - game.session.caught()
 live earned = Grade.of(game.session.caught(), game.session.puzzle.flecks.size)
 live is_won = @earned == :flawless and not game.session.is_demo
 
-live is_kept =
-  not game.session.is_demo and cabinet.kept.best(game.session.level) == game.session.slab()
+live best = cabinet.kept.best(game.session.level)
+live is_kept = not game.session.is_demo and @best == game.session.slab()
+live is_tied = not game.session.is_demo and not @is_kept and @best?.caught == game.session.caught()
 
 fn explanation() -> Text {
   round = game.session.round
@@ -58,12 +59,20 @@ pub view Verdict() {
         <CopyLink class="ghost" level={game.session.level}/>
       }
     </div>
-    if @is_kept and cabinet.is_stored {
-      <small>"This slab is now in " <a href="#cabinet">"your cabinet"</a> "."</small>
-    } else if @is_kept {
+    if @is_tied {
+      <div class="tie">
+        <small><a href="#cabinet">"Your cabinet"</a> " has one as good."</small>
+        <button on.click={cabinet.prefer(game.session.level, game.session.slab())}>
+          "Keep this one instead"
+        </button>
+      </div>
+    }
+    if (@is_kept or @is_tied) and not cabinet.is_stored {
       <small class="unstored">
         "This browser couldn't store the slab. Save its picture to keep it."
       </small>
+    } else if @is_kept {
+      <small>"This slab is now in " <a href="#cabinet">"your cabinet"</a> "."</small>
     }
   </div>
 }

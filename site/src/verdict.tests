@@ -5,6 +5,8 @@ import ./helpers {
 
 with test_tabs
 
+const swap = "Keep this one instead"
+
 fn verdict(tab: BrowserTab) -> List<Text> { tab.texts(css(".verdict h3, .verdict > p")) }
 
 test "a flawless slab leads to the next flask, and Back returns" {
@@ -65,6 +67,13 @@ test "a slab that the browser couldn't save isn't said to be in the cabinet" {
   expect tab.stored(:local, "cabinet") is none
   expect tab.texts(css(".verdict small"))
     == ["This browser couldn't store the slab. Save its picture to keep it."]
+
+  // That slab will go with the page, so a tie with it gets the warning too.
+  play_first_lesson(tab, [60, 60])
+  expect cabinet_note(tab) == [
+    "Your cabinet has one as good.",
+    "This browser couldn't store the slab. Save its picture to keep it.",
+  ]
 }
 
 test "the verdict says that a slab is in the cabinet just when it's stored, as room comes and goes" {
@@ -74,9 +83,10 @@ test "the verdict says that a slab is in the cabinet just when it's stored, as r
     tab.set_storage_full(is_full)
     earlier = saved_slab(tab, :lesson(1))
 
-    // Each try has the same score and a different picture, so each should replace the last.
+    // Each try has the same score and a different picture, and is chosen over the last.
     press_at(tab, [30 * i, 30 * i])
     wait_until_solid()
+    if i > 0 { tab.click(swap) }
     is_stored = saved_slab(tab, :lesson(1)) != earlier
     expect is_stored == not is_full
     expect tab.is_visible("This slab is now in your cabinet.") == is_stored
@@ -85,8 +95,6 @@ test "the verdict says that a slab is in the cabinet just when it's stored, as r
 }
 
 fn cabinet_note(tab: BrowserTab) -> List<Text> { tab.texts(css(".verdict small")) }
-
-const swap = "Keep this one instead"
 
 fn play_first_lesson(tab: BrowserTab, presses: [Int]) {
   tab.press("r")
@@ -128,4 +136,20 @@ test "there's nothing to swap for a worse slab, the very one that's kept, or a d
   tab.click("Show me")
   wait(22s)
   expect tab.is_visible("Like so") and cabinet_note(tab).is_empty() and not tab.is_visible(swap)
+}
+
+test "the swap doesn't replace a better slab that another tab has kept meanwhile" {
+  set_time_limit(120s)
+  better = slab_of(:lesson(1), [271, 420])
+  tab = open_page("/?flask=1")
+  store_slab(tab, :lesson(1), slab_of(:lesson(1), [60, 60]))
+  play_first_lesson(tab, [0, 0])
+  expect tab.is_visible(swap)
+
+  // A tab that hasn't heard of the better slab still has the button.
+  is_heard = each(true, false)
+  store_slab(tab, :lesson(1), better, is_heard: is_heard)
+  if not is_heard { tab.click(swap) }
+  expect saved_slab(tab, :lesson(1)) == better
+  expect cabinet_note(tab).is_empty() and not tab.is_visible(swap)
 }

@@ -141,10 +141,10 @@ pub fn Collection.recount(edit self, slug: Str) {
   if edit @slabs.get(slug) is some(slab) { slab.caught = slab.true_count() }
 }
 
-// A new slab is only turned away for one that really caught more, whatever its saved score says.
+// A slab only replaces one that really caught fewer, whatever that one's saved score says.
 pub fn Collection.offer(edit self, slug: Str, slab: Slab) {
   claim if (old @slabs).get(slug) is some(was) and was.true_count() returns caught {
-    @slabs.get(slug) == (if caught > slab.caught { Slab { ..was, caught } } else { slab })
+    @slabs.get(slug) == (if caught >= slab.caught { Slab { ..was, caught } } else { slab })
   }
 
   claim if not (old @slabs).has(slug) { @slabs.get(slug) == slab }
@@ -157,6 +157,21 @@ pub fn Collection.offer(edit self, slug: Str, slab: Slab) {
         and (now.caught > caught or (now.crystals == was.crystals and now.flecks == was.flecks))
     }
   }
+
+  @recount(slug)
+  if @slabs.get(slug) is some(kept) and kept.caught >= slab.caught { return }
+  @slabs[slug] = slab
+}
+
+// A slab that the player asks for wins a tie, and is only turned away for one that really caught
+// more.
+pub fn Collection.prefer(edit self, slug: Str, slab: Slab) {
+  claim if (old @slabs).get(slug) is some(was) and was.true_count() returns caught {
+    @slabs.get(slug) == (if caught > slab.caught { Slab { ..was, caught } } else { slab })
+  }
+
+  claim if not (old @slabs).has(slug) { @slabs.get(slug) == slab }
+  claim every key: Text { key == slug or @slabs.get(key) == (old @slabs).get(key) }
 
   @recount(slug)
   @keep(slug, slab)
@@ -193,9 +208,7 @@ pub fn Collection.restore(edit self, slug: Str, slab: Slab) {
   claim if not (old @slabs).has(slug) { @slabs.get(slug) == slab }
   claim every key: Text { key == slug or @slabs.get(key) == (old @slabs).get(key) }
 
-  @recount(slug)
-  if @slabs.get(slug) is some(newer) and newer.caught >= slab.caught { return }
-  @slabs[slug] = slab
+  @offer(slug, slab)
 }
 
 pub fn Collection.best(self, level: Level) -> read Slab? { @slabs.get(level.slug()) }

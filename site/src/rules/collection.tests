@@ -81,6 +81,19 @@ test "a new slab is weighed against what the kept one really caught" {
   expect collection.slabs["1"] == claiming(3)
   collection.keep("1", claiming(99))
   collection.offer("1", scoring(3))
+  expect collection.slabs["1"] == claiming(3)
+  collection.keep("1", claiming(99))
+  collection.offer("1", scoring(4))
+  expect collection.slabs["1"] == scoring(4)
+}
+
+test "a slab that the player asks for wins a tie, but not against one that really caught more" {
+  var collection = Collection {}
+  collection.keep("1", claiming(each(0, 3, 6, 99)))
+  collection.prefer("1", scoring(2))
+  expect collection.slabs["1"] == claiming(3)
+  collection.keep("1", claiming(99))
+  collection.prefer("1", scoring(3))
   expect collection.slabs["1"] == scoring(3)
 }
 
@@ -131,23 +144,19 @@ fn Try.slab(self) -> Slab {
   }
 }
 
-test "after Undo, a flask has the slab that it would have had without the discard" (
+test "after Undo, a flask has its best slab, and one from since the discard wins a tie" (
   first: Try,
   meanwhile: [Try?; 2],
 ) {
   set_time_limit(120s)
-  var untouched = Collection {}
-  untouched.offer("1", first.slab())
-  var undone = copy untouched
-  undone.discard("1")
-  for maybe in meanwhile {
-    later = maybe else continue
-    untouched.offer("1", later.slab())
-    undone.offer("1", later.slab())
-  }
-
-  undone.restore("1", first.slab())
-  expect undone == untouched
+  later = meanwhile.filter_map(maybe => maybe?.slab())
+  var collection = Collection {}
+  collection.offer("1", first.slab())
+  collection.discard("1")
+  for slab in later { collection.offer("1", slab) }
+  collection.restore("1", first.slab())
+  expect collection.slabs.keys() == ["1"]
+  expect collection.slabs.get("1") == first_of_the_best(later + [first.slab()])
 }
 
 test "of any run of tries, the cabinet has the first that caught the most" (tries: [Try; 4]) {
