@@ -1,4 +1,4 @@
-import test_tabs { BrowserTab, css, role }
+import test_tabs { BrowserTab, css, role, wait }
 import ./helpers { open_page, open_with_slabs, seed_states, the_flask }
 
 with test_tabs
@@ -104,4 +104,36 @@ test "wherever the player clicks, and after any of the buttons, keys still keep 
 
   tab.reload()
   expect hears_keys_on_time(tab)
+}
+
+fn shows_whole_flask(tab: BrowserTab) -> Bool {
+  flask = tab.bounding_box(the_flask())
+  flask.y >= 0.0 and flask.y + flask.height <= 560.0
+}
+
+test "after a click or a tap on Cabinet, Space or P carries on with the flask in view" {
+  set_time_limit(120s)
+  tab = open_page("/?flask=2")
+  tab.press("space")
+  wait(1s)
+  if each(false, true) { tab.tap("Cabinet") } else { tab.click("Cabinet") }
+  expect tab.is_visible("Paused") and not shows_whole_flask(tab)
+  expect tab.bounding_box(css("#cabinet")).y.is_near(0.0, 1.0)
+  tab.press(each("space", "p"))
+  expect not tab.is_visible("Paused") and shows_whole_flask(tab)
+  expect seed_states(tab) == ["Citrine, dropped", "Ruby, next"]
+  tab.press("space")
+  expect seed_states(tab) == ["Citrine, dropped", "Ruby, dropped"]
+}
+
+test "someone who reaches Cabinet by Tab presses it with Space, and keeps their place" {
+  tab = open_page("/?flask=2")
+  tab.press_in("Wild", "tab")
+  for _ in 0..2 {
+    tab.press("space")
+    expect tab.is_visible("Paused") and tab.is_focused("Cabinet") and not shows_whole_flask(tab)
+    tab.press("p")
+  }
+
+  expect seed_states(tab)[0] == "Citrine, next"
 }
