@@ -137,3 +137,32 @@ test "someone who reaches Cabinet by Tab presses it with Space, and keeps their 
 
   expect seed_states(tab)[0] == "Citrine, next"
 }
+
+// The clicks that leave the game paused, with no dialog open.
+const ways_to_pause: List<List<Text>> = [
+  ["Pause"],
+  ["Cabinet"],
+  ["Cabinet", "Turn sound off"],
+  ["How to play", "Close"],
+  ["Look at First Frost", "Close"],
+  ["Look at First Frost", "Copy link", "Close"],
+  ["Look at First Frost", "Discard", "Undo"],
+  ["Look at First Frost", "Discard"],
+]
+
+test "whichever clicks paused the game, a key carries on with the flask in view, and Space then drops" {
+  set_time_limit(180s)
+  key = each("space", "p")
+  tab = open_with_slabs("/?flask=2", [:lesson(1)])
+  for clicks in ways_to_pause {
+    for target in clicks { tab.click(target) }
+    expect tab.is_visible("Paused")
+    tab.scroll_by(css("html"), 0.0, 2000.0)
+    expect not shows_whole_flask(tab)
+    tab.press(key)
+    expect not tab.is_visible("Paused") and shows_whole_flask(tab)
+    tab.press("space")
+    expect seed_states(tab) == ["Citrine, dropped", "Ruby, next"]
+    tab.press("r")
+  }
+}
