@@ -1,4 +1,5 @@
 // The game's state, and what the player can do to it.
+import browser
 import router
 import time
 import ./cabinet
@@ -75,9 +76,12 @@ fn begin() {
   Window.focus("drop")
 }
 
-// After a real click on some other button, Space should drop a seed and not click that again.
+// After a real click on some other button, Space should drop a seed and not click that again. The
+// focus moves at once and without scrolling, so a dialog that the click opens gives it back there.
 pub fn reclaim_space_key(click: PointerEvent) {
-  if click.click_count > 0 { Window.focus("drop") }
+  if click.click_count > 0 and document.get_element_by_id("drop") is some(button) {
+    button.focus(prevent_scroll: true)
+  }
 }
 
 pub fn open(level: Level) {

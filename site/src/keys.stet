@@ -23,6 +23,7 @@ pub fn on_key(event: KeyEvent) {
   if event.key == " " and event.target_is_self { return press_by_key(event) }
   if event.repeat { return }
   shortcut = @listener.press(event, commands) else return
+  if shortcut is :restart | :pause { return_to_flask() }
   match shortcut {
     :help => help.show()
     :mute => sounds.toggle()
@@ -39,5 +40,13 @@ pub fn on_key(event: KeyEvent) {
 pub fn press_by_key(event: KeyEvent) {
   event.prevent_default()
   event.stop_propagation()
-  if not event.repeat { game.press(event.time_stamp) }
+  if event.repeat { return }
+  return_to_flask()
+  game.press(event.time_stamp)
+}
+
+// A key can end a pause from as far away as the cabinet. A pointer that ends one is on the game
+// already, and the page mustn't move under it.
+fn return_to_flask() {
+  if game.is_paused { Window.scroll_into_view("flask") }
 }

@@ -166,3 +166,20 @@ test "whichever clicks paused the game, a key carries on with the flask in view,
     tab.press("r")
   }
 }
+
+test "closing a slab leaves the player in the cabinet, and R then brings the flask back into view" {
+  tab = open_with_slabs("/?flask=2", [:lesson(1)])
+  tab.click("Cabinet")
+  is_by_key = each(false, true)
+  if is_by_key {
+    tab.press_in("Look at First Frost", "space")
+  } else {
+    tab.click("Look at First Frost")
+  }
+
+  tab.press("escape")
+  expect tab.is_focused(if is_by_key { "Look at First Frost" } else { "Carry on" })
+  expect tab.bounding_box(css("#cabinet")).y.is_near(0.0, 1.0)
+  tab.press("r")
+  expect not tab.is_visible("Paused") and shows_whole_flask(tab)
+}

@@ -18,6 +18,7 @@ pub view Masthead() {
         class="ghost"
         on.click={
           game.pause()
+          game.reclaim_space_key(event)
           Window.scroll_to("cabinet")
         }
       >

@@ -64,6 +64,7 @@ view LookCloser(level: Level, slab: Slab) {
     aria-label="Look at {level.title()}"
     on.click={
       game.pause()
+      game.reclaim_space_key(event)
       @is_open = true
     }
   >

@@ -27,7 +27,7 @@ fn match_screen(canvas: HTMLCanvasElement) {
 }
 
 pub view Stage() {
-  <div class="stage">
+  <div id="flask" class="stage">
     <canvas
       class.armed={game.next_seed is not none and not game.is_welcome}
       role="img"
