@@ -8,8 +8,11 @@ import ./masthead { Masthead }
 import ./panel { Panel }
 import ./rules/session { Session }
 import ./shelves { Shelves }
+import ./speaker { BrowserSpeaker, Speaker }
 import ./stage { Stage }
 import ./welcome { Welcome }
+
+with Speaker = BrowserSpeaker {}
 
 // Whichever control drops a seed, its handler brings the game up to date first, and doesn't leave
 // it at the last frame.

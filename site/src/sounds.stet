@@ -1,7 +1,7 @@
 // Glassy chimes that follow the game. The game doesn't know about them.
-import browser
 import storage
 import ./game
+import ./speaker { Speaker }
 
 live muted = storage.slot("muted", false)
 
@@ -22,9 +22,6 @@ live tally = Tally {
 
 var heard = @tally
 
-// A browser allows sound only after a click or a key press, so this is made for the first note.
-var audio: AudioContext? = none
-
 task follow_game {
   restart on @tally
 
@@ -33,18 +30,18 @@ task follow_game {
 }
 
 fn play_changes(before: Tally, now: Tally) {
-  if now.landed > before.landed { ring(note(now.landed - 4), 0.7) }
-  if now.wasted > before.wasted { ring(note(-8), 0.15) }
-  if now.lost > before.lost { ring(note(-6) * 0.94, 0.5) }
+  if now.landed > before.landed { Speaker.ring(note(now.landed - 4), 0.7, delay: 0.0) }
+  if now.wasted > before.wasted { Speaker.ring(note(-8), 0.15, delay: 0.0) }
+  if now.lost > before.lost { Speaker.ring(note(-6) * 0.94, 0.5, delay: 0.0) }
 
   // Each fleck rings a step higher than the last, over two octaves.
   for count in before.caught..now.caught {
-    ring(note(3 + count % 10), 1.2, delay: 0.06 * F64(count - before.caught))
+    Speaker.ring(note(3 + count % 10), 1.2, delay: 0.06 * F64(count - before.caught))
   }
 
   if now.is_over and not before.is_over {
     chord: List<Int> = if now.lost == 0 { [0, 2, 3, 5, 7, 10] } else { [-1, 0, 2] }
-    for i, step in chord { ring(note(step), 2.2, delay: 0.09 * F64(i)) }
+    for i, step in chord { Speaker.ring(note(step), 2.2, delay: 0.09 * F64(i)) }
   }
 }
 
@@ -55,21 +52,3 @@ fn note(step: Int) -> F64 {
 }
 
 expect [0, 5, -5].map(note) == [392.0, 784.0, 196.0]
-
-// Struck glass has a second, fainter tone at about 2.76 times its pitch.
-fn ring(frequency: F64, seconds: F64, delay: F64 = 0.0) {
-  if @audio is none and window.supports("AudioContext") { @audio = AudioContext() }
-  context = @audio else return
-  start = context.current_time + delay
-  for (ratio, loudness) in [(1.0, 0.11), (2.76, 0.02)] {
-    tone = OscillatorNode(context, frequency: frequency * ratio, type: :sine)
-    volume = GainNode(context, gain: 0.0)
-    volume.gain.set_value_at_time(0.0, start)
-    volume.gain.linear_ramp_to_value_at_time(loudness, start + 0.005)
-    volume.gain.exponential_ramp_to_value_at_time(0.0001, start + seconds)
-    tone.connect(volume)
-    volume.connect(context.destination)
-    tone.start(start)
-    tone.stop(start + seconds)
-  }
-}

@@ -1,0 +1,53 @@
+import test_tabs { css, wait }
+import ./helpers { open_page, press_at, score, wait_until_solid }
+
+// Each kind of chime is told by how many seconds it rings for.
+const seed = 0.7
+const wasted_seed = 0.15
+const caught_fleck = 1.2
+const lost_fleck = 0.5
+const ending = 2.2
+
+shared type FakeSpeaker { heard: List<F64> = [] }
+
+FakeSpeaker is Speaker {
+  fn ring(edit self, _frequency: F64, seconds: F64, _delay: F64) { @heard.push(seconds) }
+}
+
+with test_tabs, Speaker = FakeSpeaker {}
+
+test "a try chimes for each seed, each fleck and its ending, unless the sound is off" {
+  set_time_limit(120s)
+  is_muted = each(true, false)
+  tab = open_page("/?flask=1")
+  if is_muted { tab.click("Turn sound off") }
+  press_at(tab, [271, 420])
+  wait_until_solid()
+  expect score(tab) == "6 of 6 caught" and tab.count(css(".verdict")) == 1
+
+  // The ending is a chord of six notes.
+  chimes = List.filled(2, seed) + List.filled(6, caught_fleck) + List.filled(6, ending)
+  expect Speaker.heard.sorted() == if is_muted { [] } else { chimes }
+}
+
+test "the switch works in the middle of a try, and what it silenced isn't played later" {
+  set_time_limit(120s)
+  tab = open_page("/?flask=1")
+  press_at(tab, [0, 0])
+  expect Speaker.heard == [seed, wasted_seed]
+  tab.press("m")
+  wait_until_solid()
+  expect score(tab) == "3 of 6 caught, 3 lost"
+  tab.press("m")
+  tab.press("r")
+  expect Speaker.heard == [seed, wasted_seed]
+  press_at(tab, [0, 0])
+  wait_until_solid()
+  expect Speaker.heard.has(lost_fleck)
+}
+
+test "the first screen's demonstration is silent" {
+  _ = open_page("/")
+  wait(5s)
+  expect Speaker.heard.is_empty()
+}
