@@ -1,5 +1,5 @@
 import test_tabs { css, wait }
-import ./helpers { open_page, press_at, score, wait_until_solid }
+import ./helpers { open_page, press_at, score, the_flask, wait_until_solid }
 
 // Each kind of chime is told by how many seconds it rings for.
 const seed = 0.7
@@ -8,10 +8,18 @@ const caught_fleck = 1.2
 const lost_fleck = 0.5
 const ending = 2.2
 
-shared type FakeSpeaker { heard: List<F64> = [] }
+// Like a browser, it holds chimes back until sound is allowed and the page then asks again.
+shared type FakeSpeaker { heard: List<F64> = [], held: List<F64> = [], is_allowed: Bool = true }
 
 FakeSpeaker is Speaker {
-  fn ring(edit self, _frequency: F64, seconds: F64, _delay: F64) { @heard.push(seconds) }
+  fn ring(edit self, _frequency: F64, seconds: F64, _delay: F64) {
+    @held.push(seconds)
+    @play_held()
+  }
+}
+
+fn FakeSpeaker.play_held(edit self) {
+  if @is_allowed { @heard += replace(edit @held, []) }
 }
 
 with test_tabs, Speaker = FakeSpeaker {}
@@ -50,4 +58,18 @@ test "the first screen's demonstration is silent" {
   _ = open_page("/")
   wait(5s)
   expect Speaker.heard.is_empty()
+}
+
+test "wherever the first tap drops a seed, it has chimed by the tap's end, unless the sound is off" {
+  set_time_limit(120s)
+  tab = open_page("/?flask=1")
+  Speaker.is_allowed = false
+  tab.finger_down(each(the_flask(), "Drop the ruby", css("#drop svg")), 10.0, 10.0)
+
+  // Another tab may turn the sound off while the chime is held back.
+  is_muted = each(false, true)
+  if is_muted { tab.store(:local, "muted", "true") }
+  Speaker.is_allowed = true
+  tab.finger_up()
+  expect Speaker.heard == if is_muted { [] } else { [seed] }
 }
