@@ -8,6 +8,7 @@ import ./masthead { Masthead }
 import ./panel { Panel }
 import ./rules/session { Session }
 import ./shelves { Shelves }
+import ./sounds
 import ./speaker { BrowserSpeaker, Speaker }
 import ./stage { Stage }
 import ./welcome { Welcome }
@@ -21,7 +22,7 @@ claim before Session.press { game.catch_up returned _ }
 // The page takes the focus when a click gives it to nothing else. With nothing in focus, it would
 // only get a copy of each key's event, with a later time stamp.
 view Page() {
-  <div class="page dark" tabindex="-1" on.keydown={keys.on_key(event)}>
+  <div class="page dark" tabindex="-1" on.keydown={keys.on_key(event)} on.pointerup={sounds.wake()}>
     <Masthead/>
     <main>
       <div class="bench">

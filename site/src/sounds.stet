@@ -9,6 +9,11 @@ pub live is_on = not @muted.value
 
 pub fn toggle() { @muted.set(@is_on) }
 
+// A seed drops as a finger lands, but a browser only allows the first sound once it has lifted.
+pub fn wake() {
+  if @is_on { Speaker.wake() }
+}
+
 // The things that make a sound each time there's one more of them.
 data Tally { landed: Int, wasted: Int, caught: Int, lost: Int, is_over: Bool }
 

@@ -14,12 +14,12 @@ shared type FakeSpeaker { heard: List<F64> = [], held: List<F64> = [], is_allowe
 FakeSpeaker is Speaker {
   fn ring(edit self, _frequency: F64, seconds: F64, _delay: F64) {
     @held.push(seconds)
-    @play_held()
+    @wake()
   }
-}
 
-fn FakeSpeaker.play_held(edit self) {
-  if @is_allowed { @heard += replace(edit @held, []) }
+  fn wake(edit self) {
+    if @is_allowed { @heard += replace(edit @held, []) }
+  }
 }
 
 with test_tabs, Speaker = FakeSpeaker {}
@@ -64,7 +64,10 @@ test "wherever the first tap drops a seed, it has chimed by the tap's end, unles
   set_time_limit(120s)
   tab = open_page("/?flask=1")
   Speaker.is_allowed = false
-  tab.finger_down(each(the_flask(), "Drop the ruby", css("#drop svg")), 10.0, 10.0)
+
+  // The button's gem is redrawn under the finger. Its points are its viewBox's.
+  (target, at) = each((the_flask(), 200.0), ("Drop the ruby", 20.0), (css("#drop svg"), 0.0))
+  tab.finger_down(target, at, at)
 
   // Another tab may turn the sound off while the chime is held back.
   is_muted = each(false, true)

@@ -3,6 +3,8 @@ import browser
 
 pub port Speaker {
   ring(frequency: F64, seconds: F64, delay: F64)
+  // Plays any chimes that were rung before the browser allowed sound.
+  wake()
 }
 
 // A browser allows sound only after a click or a key press, so this is made for the first note.
@@ -28,4 +30,13 @@ pub BrowserSpeaker is Speaker {
       tone.stop(start + seconds)
     }
   }
+
+  fn wake(self) { resume() }
+}
+
+// If the browser refuses, the next tap asks again.
+action resume() {
+  restart if running
+
+  if @audio is some(context) and context.state == :suspended { await context.resume() catch _ {} }
 }
