@@ -3,6 +3,7 @@ import browser
 
 pub port Speaker {
   ring(frequency: F64, seconds: F64, delay: F64)
+
   // Plays any chimes that were rung before the browser allowed sound.
   wake()
 }
@@ -38,5 +39,7 @@ pub BrowserSpeaker is Speaker {
 action resume() {
   restart if running
 
-  if @audio is some(context) and context.state == :suspended { await context.resume() catch _ {} }
+  if @audio is some(context) and context.state == :suspended {
+    await context.resume() catch _ {}
+  }
 }
