@@ -1,5 +1,5 @@
 // Marks on the route that help the player: rings where the solution presses, and crosses where
-// the last try did.
+// the seeds fell last time.
 import browser
 import ../rules/lattice
 import ../rules/point { Point }
@@ -48,8 +48,8 @@ fn paint_number(pen: Pen, number: Int, spot: Point) {
   pen.restore()
 }
 
-pub fn paint_last_try(pen: Pen, drops: [Drop]) {
-  for drop in drops {
+pub fn paint_crosses(pen: Pen, crosses: Map<Int, Drop>) {
+  for _, drop in crosses {
     Point { x, y } = lattice.center(drop.cell)
     cross = Path2D("M{x - 1.0} {y - 1.0} l2 2 m0 -2 l-2 2")
     stroke(pen, cross, ink(0.5), 0.9)

@@ -16,7 +16,7 @@ pub fn paint_scene(pen: Pen, session: Session, shows_hints: Bool, seconds: F64) 
   crystals.paint_crystals(pen, round.flask, session.flask_time())
   if round.next_seed() is not none {
     dropper.paint_route(pen, route, round.clock)
-    marks.paint_last_try(pen, session.last_try)
+    marks.paint_crosses(pen, session.crosses)
     if shows_hints { marks.paint_hints(pen, session) }
   }
 

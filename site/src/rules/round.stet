@@ -6,6 +6,9 @@ import ./seed { Seed }
 
 part proofs/replay
 
+// Going back to the first seed leaves this many ticks to get ready for it.
+const run_up = 120
+
 // What the player is given: the dropper's route, and the seeds that it holds, in order.
 pub data Setup { route: Route, seeds: List<Seed> }
 
@@ -146,6 +149,26 @@ pub fn Round.tick(edit self) {
 
   @clock += 1
   @flask.grow()
+}
+
+// The round as it was with only so many seeds dropped, and the last of those presses just made.
+// It's played again from a liquid flask, so the later seeds can leave no trace.
+pub fn Round.back_to(self, seed: Size) -> Round {
+  require not @drops.is_empty() and seed <= @drops.size
+  claim identical(result.setup, @setup) and result.drops == @drops[..seed]
+  claim result.clock == (if seed == 0 { max(0, @drops[0].tick - 120) } else { @drops[seed - 1].tick })
+
+  // A seed that's taken back is ready to fall again.
+  claim if @drops.get(seed) is some(drop) { result.next_seed() == drop.seed }
+
+  clock = max(0, @drops[0].tick - run_up)
+  var round = Round { setup: @setup, clock, drops: [], flask: Flask() }
+  for drop in @drops[..seed] {
+    while round.clock < drop.tick { round.tick() }
+    round.press()
+  }
+
+  round
 }
 
 // Whether a player could press at these ticks: after the start, and each later than the last.

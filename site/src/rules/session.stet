@@ -19,8 +19,8 @@ pub type Session {
   pub readonly ended_at: Int? = none,
   // In a demonstration, the solution does the pressing.
   pub readonly is_demo: Bool = false,
-  // Where the player dropped seeds before starting over.
-  pub readonly last_try: List<Drop> = [],
+  // Where each seed fell before the player started over or took it back, by its place in the row.
+  pub readonly crosses: Map<Int, Drop> = Map(),
 }
   // The player has the very dropper and seeds that the flecks were placed for.
   claim identical(@round.setup, @puzzle.setup)
@@ -48,11 +48,72 @@ pub fn Session.new(level: Level) -> Session {
 pub fn Session.restart(edit self, is_demo: Bool = false) {
   claim @is_demo == is_demo and @round.clock == 0 and @round.drops.is_empty()
 
-  if not @is_demo and not @round.drops.is_empty() { @last_try = @round.drops }
+  if not @is_demo and not @round.drops.is_empty() {
+    @crosses.clear()
+    mark(edit @crosses, @round.drops, 0)
+  }
+
   @is_demo = is_demo
   @round = Round(@puzzle.setup)
   @fraction = 0.0
   @ended_at = none
+}
+
+// Moves the crosses of this seed and the later ones to where they fell.
+fn mark(edit crosses: Map<Int, Drop>, drops: [Drop], first: Size) {
+  for seed in first..drops.size { crosses[seed] = drops[seed] }
+}
+
+pub fn Session.can_go_back(self) -> Bool { not @is_demo and not @round.drops.is_empty() }
+
+// The seed that "Take back" goes back to.
+pub fn Session.seed_to_take_back(self) -> Size? {
+  claim (result is none) == (@is_demo or @round.drops.is_empty())
+
+  // It's the last that fell, or the first that a solid flask left in the dropper.
+  claim if result is some(seed) {
+    if @round.is_over()
+        and @round.drops.size < @puzzle.setup.seeds.size
+        and not @round.back_to(@round.drops.size).is_over() {
+      seed == @round.drops.size
+    } else {
+      seed == @round.drops.size - 1
+    }
+  }
+
+  // The player is never left with a solid flask and nothing to drop.
+  claim if result is some(seed) and @round.back_to(seed) returns round {
+    round.next_seed() is not none
+  }
+
+  if not @can_go_back() { return none }
+  fallen = @round.drops.size
+  has_set_early = @round.is_over() and fallen < @puzzle.setup.seeds.size
+
+  // If the last seed itself filled the flask, there's no moment after it to go back to.
+  if has_set_early and not @round.back_to(fallen).is_over() { fallen } else { fallen - 1 }
+}
+
+// Returns this seed and all the later ones to the dropper.
+pub fn Session.go_back(edit self, seed: Size) {
+  require @can_go_back() and seed <= @round.drops.size
+  spec was = old @round
+  claim @round.drops == was.drops[..seed] and not @is_demo
+  claim @round.clock
+    == (if seed == 0 { max(0, was.drops[0].tick - 120) } else { was.drops[seed - 1].tick })
+
+  claim if was.drops.get(seed) is some(drop) { @round.next_seed() == drop.seed }
+
+  // Each returned seed's cross moves to where it had fallen, and the others stay.
+  claim every i: Int {
+    @crosses.get(i)
+      == (if seed <= i < was.drops.size { was.drops.get(i) } else { (old @crosses).get(i) })
+  }
+
+  mark(edit @crosses, @round.drops, seed)
+  @round = @round.back_to(seed)
+  @fraction = 0.0
+  @ended_at = if @round.is_over() { @round.clock } else { none }
 }
 
 pub fn Session.press(edit self) {

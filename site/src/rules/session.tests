@@ -48,7 +48,7 @@ test "the last try is the player's latest that dropped anything" {
   session.restart(is_demo: true)
   session.advance(10.0)
   session.restart()
-  expect session.last_try.map(drop => drop.tick) == [60]
+  expect session.crosses.values().map(drop => drop.tick) == [60]
 }
 
 // Some frames of uneven length, and then a press.
@@ -75,4 +75,117 @@ test "however uneven the frames, each press gets the tick that real time has com
   while not session.round.is_over() { session.advance(0.21) }
   expect session.round.drops.map(drop => drop.tick) == ticks
   expect session.round.flask.arrivals == play(session.puzzle.setup, ticks).flask.arrivals
+}
+
+fn run_to(edit session: Session, tick: Int) {
+  while session.round.clock < tick { session.advance(0.25 / 60.0) }
+}
+
+fn press_at(edit session: Session, ticks: [Int]) {
+  for tick in ticks {
+    run_to(edit session, tick)
+    session.press()
+  }
+}
+
+fn pressed_at(level: Level, ticks: [Int]) -> Session {
+  var session = Session(level)
+  press_at(edit session, ticks)
+  session
+}
+
+fn take_back(edit session: Session) {
+  session.go_back(session.seed_to_take_back() else panic("a seed has fallen"))
+}
+
+test "going back to any seed, at any time, gives the very round that there was before it" {
+  // The amethyst is wasted.
+  presses = [208, 276, 354, 440, 545, 587]
+  var session = pressed_at(:lesson(12), presses)
+  session.advance(each(0.0, 1.01, 60.0))
+  seed = each(0..6)
+  session.go_back(seed)
+  var straight = pressed_at(:lesson(12), presses[..seed])
+  run_to(edit straight, 208 - 120)
+  expect session.round == straight.round and session.fraction == 0.0 and session.ended_at is none
+}
+
+test "going back to the first seed leaves two seconds before it, or as much as there was" {
+  (pressed, expected) = each((0, 0), (60, 0), (120, 0), (121, 1), (5000, 4880))
+  var session = pressed_at(:lesson(2), [pressed])
+  take_back(edit session)
+  expect session.round.clock == expected and session.round.flask == Flask()
+}
+
+test "Take back goes to the first seed that a solid flask left, and then back one at a time" {
+  var session = pressed_at(:lesson(5), [218, 320])
+  expect session.seed_to_take_back() == 1
+  session.advance(60.0)
+  for (clock, fallen) in [(320, 2), (218, 1), (98, 0)] {
+    take_back(edit session)
+    expect session.round.clock == clock and session.round.drops.size == fallen
+  }
+
+  expect session.seed_to_take_back() is none
+}
+
+test "a seed that itself fills the last liquid cell is taken back, even with seeds left" {
+  var session = pressed_at(:lesson(12), [60, 86, 87, 258, 424, 1121])
+  expect session.ended_at == 1121
+  session.advance(each(0.0, 1.0))
+  take_back(edit session)
+  expect session.round == pressed_at(:lesson(12), [60, 86, 87, 258, 424]).round
+}
+
+test "a demonstration has nothing to take back" {
+  var session = Session(:lesson(2))
+  session.restart(is_demo: true)
+  session.advance(each(4.0, 60.0))
+  expect session.round.drops.size > 0 and session.seed_to_take_back() is none
+}
+
+fn cross_ticks(session: Session) -> List<Int?> {
+  List.filled_by(session.puzzle.setup.seeds.size, seed => session.crosses.get(seed)?.tick)
+}
+
+test "going back moves only the returned seeds' crosses, and starting over replaces them all" {
+  var session = pressed_at(:lesson(5), [10, 20, 30])
+  session.go_back(2)
+  expect cross_ticks(session) == [none, none, some(30)]
+  press_at(edit session, [31])
+  session.restart()
+  press_at(edit session, [40, 50])
+  session.go_back(1)
+  expect cross_ticks(session) == [some(10), some(50), some(31)]
+  session.go_back(0)
+  session.restart()
+  expect cross_ticks(session) == [some(40), some(50), some(31)]
+  press_at(edit session, [60])
+  session.restart()
+  expect cross_ticks(session) == [some(60), none, none]
+}
+
+// A wait, and then a press or a try at going back.
+data Turn { wait: u8, back_to: Seat? }
+type Seat = Int where 0 <= it < 4
+
+test "after any presses and going back, the flask is a straight try with the presses that stand" (
+  turns: [Turn; 8],
+) {
+  set_time_limit(120s)
+  var session = Session(:lesson(6)), standing = List<Int>()
+  for turn in turns {
+    run_to(edit session, session.round.clock + turn.wait)
+    if turn.back_to is some(seed) and seed < standing.size {
+      session.go_back(seed)
+      standing.truncate(seed)
+    } else if session.round.next_seed() is not none {
+      session.press()
+      standing.push(session.round.clock)
+    }
+  }
+
+  var straight = pressed_at(:lesson(6), standing)
+  run_to(edit straight, session.round.clock)
+  expect session.round == straight.round
 }
