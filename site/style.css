@@ -11,6 +11,7 @@
   --font-heading: "Iowan Old Style", "Palatino Linotype", Palatino, Georgia, serif;
   --radius: 12px;
   --masthead: 3.75rem;
+  --main-height: 3.4rem;
 }
 
 html, body { background: var(--night); }
@@ -43,22 +44,20 @@ html, body { background: var(--night); }
 :where(.page) button:not(.primary, .ghost, .plain) { background-color: #1d2b4b; }
 :where(.page) button:not(.primary, .ghost, .plain):hover, button.ghost:hover { background-color: #27385f; }
 button.ghost[aria-pressed="true"] { background-color: #1d2b4b; }
-.primary.main { height: 3.4rem; font-size: 1.1rem; }
+.primary.main { height: var(--main-height); font-size: 1.1rem; }
 
 dialog { border: 1px solid var(--line); background: #0e1730; }
 dialog .close { position: absolute; top: 0.75rem; right: 0.75rem; }
 
 /* On an upright screen the panel goes above and below the flask. */
 @media (max-aspect-ratio: 1/1), (max-width: 34rem) {
-  :root { --masthead: 3.25rem; }
+  :root { --masthead: 3.25rem; --main-height: 3.1rem; }
   .bench { grid-template-columns: minmax(0, max(100dvh - 22.5rem, 18rem)); gap: 0.5rem; padding: 0 0.75rem 1rem; }
   .page { background-position: center top; }
-  .primary.main { height: 3.1rem; }
 }
 
 /* A phone on its side. */
 @media (max-height: 32rem) and (min-aspect-ratio: 1/1) {
-  :root { --masthead: 2.75rem; }
+  :root { --masthead: 2.75rem; --main-height: 2.75rem; }
   .bench { align-items: start; }
-  .primary.main { height: 2.75rem; }
 }

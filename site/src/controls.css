@@ -1,9 +1,9 @@
-#drop { touch-action: manipulation; user-select: none; }
+#drop { margin-right: var(--take-back-room); touch-action: manipulation; user-select: none; }
 #drop :global(svg) { width: 2rem; height: 2rem; padding: 0.2rem; border-radius: 50%; background: var(--night); }
 
 .controls { display: grid; grid-auto-columns: 1fr; grid-auto-flow: column; gap: 0.25rem; }
 
-.controls button {
+.controls button, #take-back {
   flex-direction: column;
   gap: 0.3rem;
   height: auto;
@@ -14,3 +14,13 @@
 }
 
 .controls button[aria-pressed="true"] { color: var(--gold); }
+
+#take-back {
+  position: absolute;
+  top: 0;
+  right: 0;
+  width: calc(var(--take-back-room) - 0.5rem);
+  height: var(--main-height);
+  padding: 0;
+  touch-action: manipulation;
+}

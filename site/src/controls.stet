@@ -30,6 +30,16 @@ pub view DropButton() {
   </button>
 }
 
+pub view TakeBack() {
+  <Control
+    id="take-back"
+    icon={icons.undo_2}
+    label="Take back"
+    disabled={not game.session.can_go_back()}
+    on.click={game.take_back()}
+  />
+}
+
 pub view Controls() {
   <div class="controls" role="presentation" on.click={game.reclaim_space_key(event)}>
     <Control icon={icons.rotate_ccw} label="Start over" on.click={game.restart()}/>

@@ -113,6 +113,18 @@ pub fn demonstrate() {
   begin()
 }
 
+// The flask may be out of view, even for a pointer that's on the panel.
+pub fn go_back(seed: Size) {
+  @session.go_back(seed)
+  pause()
+  Window.focus("drop")
+  Window.scroll_into_view("flask")
+}
+
+pub fn take_back() {
+  if @session.seed_to_take_back() is some(seed) { go_back(seed) }
+}
+
 pub fn toggle_hints() { @shows_hints = not @shows_hints }
 
 pub fn toggle_slow() { @is_slow = not @is_slow }

@@ -19,6 +19,11 @@ pub fn open_page(address: Str) -> BrowserTab {
   tab
 }
 
+pub fn shows_whole_flask(tab: BrowserTab) -> Bool {
+  flask = tab.bounding_box(the_flask())
+  flask.y >= 0.0 and flask.y + flask.height <= 560.0
+}
+
 // The slab that a player gets by pressing at these ticks, and waiting until it's solid.
 pub fn slab_of(level: Level, presses: [Int]) -> Slab {
   puzzle = level.puzzle()
@@ -69,6 +74,13 @@ pub fn press_at(tab: BrowserTab, ticks: [Int]) {
     elapsed_ms = due_ms
     tab.press("space")
   }
+}
+
+// Ends a pause that began at the tick `from`, and presses at these ticks of the dropper's clock.
+pub fn carry_on(tab: BrowserTab, from: Int, ticks: [Int]) {
+  expect tab.is_visible("Paused")
+  tab.press("space")
+  press_at(tab, ticks.map(tick => tick - from))
 }
 
 // Long enough for any flask to turn solid once its seeds are gone.

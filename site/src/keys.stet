@@ -4,9 +4,10 @@ import ./game
 import ./help
 import ./sounds
 
-pub type Shortcut = restart | pause | slow | hints | next | mute | help
+pub type Shortcut = take_back | restart | pause | slow | hints | next | mute | help
 
 pub const commands: List<Command<Shortcut>> = [
+  Command { id: :take_back, label: "Take back", keys: "z" },
   Command { id: :restart, label: "Start over", keys: "r" },
   Command { id: :pause, label: "Pause", keys: "p" },
   Command { id: :slow, label: "Slow motion", keys: "s" },
@@ -28,6 +29,7 @@ pub fn on_key(event: KeyEvent) {
     :help => help.show()
     :mute => sounds.toggle()
     _ if game.is_welcome => {}
+    :take_back => game.take_back()
     :restart => game.restart()
     :pause => game.toggle_pause()
     :slow => game.toggle_slow()

@@ -1,5 +1,5 @@
 import test_tabs { BrowserTab, css, role, wait }
-import ./helpers { open_page, open_with_slabs, seed_states, the_flask }
+import ./helpers { open_page, open_with_slabs, seed_states, shows_whole_flask, the_flask }
 
 with test_tabs
 
@@ -77,6 +77,7 @@ test "wherever the player clicks, and after any of the buttons, keys still keep 
     css(".seeds"),
     css(".flecks p"),
     css("#cabinet h2", text: "Your cabinet"),
+    "Take back",
     "Start over",
     "Pause",
     "Slow",
@@ -104,11 +105,6 @@ test "wherever the player clicks, and after any of the buttons, keys still keep 
 
   tab.reload()
   expect hears_keys_on_time(tab)
-}
-
-fn shows_whole_flask(tab: BrowserTab) -> Bool {
-  flask = tab.bounding_box(the_flask())
-  flask.y >= 0.0 and flask.y + flask.height <= 560.0
 }
 
 test "after a click or a tap on Cabinet, Space or P carries on with the flask in view" {

@@ -1,5 +1,5 @@
-import test_tabs { css }
-import ./helpers { open_page, the_flask }
+import test_tabs { css, wait }
+import ./helpers { open_page, seed_states, the_flask }
 
 with test_tabs
 
@@ -13,6 +13,25 @@ test "the flask and its button fit on the screen together, on a phone either way
     expect not flask.overlaps(button) and flask.width.is_near(flask.height, 1.0)
     expect max(flask.y + flask.height, button.y + button.height) <= F64(height)
   }
+}
+
+test "on a phone, Take back is in reach, and in the same place in play and on the verdict" {
+  set_time_limit(120s)
+
+  // This lesson's advice takes two lines.
+  tab = open_page("/?flask=7")
+  tab.resize(390, 800)
+  tab.tap(the_flask())
+  in_play = tab.bounding_box("Take back")
+  expect in_play.y + in_play.height <= 800.0
+    and not in_play.overlaps(tab.bounding_box(css("#drop")))
+  wait(30s)
+  expect tab.bounding_box("Take back") == in_play and tab.bounding_box(css(".masthead")).y == 0.0
+  expect not tab.bounding_boxes(css(".verdict p, .verdict button"))
+    .any(box => box.overlaps(in_play))
+  tab.tap("Take back")
+  expect tab.is_visible("Paused")
+    and seed_states(tab)[..2] == ["Citrine, dropped", "Amethyst, next"]
 }
 
 test "random clicks and keys never break the page" {

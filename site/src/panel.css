@@ -44,7 +44,14 @@ h2 { margin: 0.15rem 0 0.4rem; font: 400 2.4rem/1.1 var(--font-heading); }
 }
 
 /* This has room for the verdict too, so that nothing jumps when it appears. */
-.actions { display: grid; gap: 0.6rem; align-content: start; min-height: 13.5rem; }
+.actions {
+  --take-back-room: 5rem;
+  position: relative;
+  display: grid;
+  gap: 0.6rem;
+  align-content: start;
+  min-height: 13.5rem;
+}
 
 @media (max-height: 44rem) {
   .panel { gap: 0.9rem; }

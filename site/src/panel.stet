@@ -1,5 +1,5 @@
 // What's beside the flask: the level, the seeds to come, the score and the controls.
-import ./controls { Controls, DropButton }
+import ./controls { Controls, DropButton, TakeBack }
 import ./game
 import ./gem { Gem }
 import ./rules/seed { Seed }
@@ -19,12 +19,11 @@ pub view Panel() {
       <Flecks/>
     </div>
     <div class="actions">
-      if game.is_over {
-        <Verdict/>
-      } else {
-        <DropButton/>
-        <Controls/>
-      }
+      if game.is_over { <Verdict/> } else { <DropButton/> }
+
+      // It stays put as the verdict comes and goes, so that a second click can't hit anything else.
+      <TakeBack/>
+      if not game.is_over { <Controls/> }
     </div>
   </section>
 }

@@ -1,5 +1,5 @@
 import test_tabs { css, wait }
-import ./helpers { open_page, press_at, score, the_flask, wait_until_solid }
+import ./helpers { carry_on, open_page, press_at, score, the_flask, wait_until_solid }
 
 // Each kind of chime is told by how many seconds it rings for.
 const seed = 0.7
@@ -75,4 +75,18 @@ test "wherever the first tap drops a seed, it has chimed by the tap's end, unles
   Speaker.is_allowed = true
   tab.finger_up()
   expect Speaker.heard == if is_muted { [] } else { [seed] }
+}
+
+test "going back is silent, and a fleck that's caught again chimes again" {
+  set_time_limit(120s)
+  tab = open_page("/?flask=1")
+  press_at(tab, [271, 420])
+  wait_until_solid()
+  Speaker.heard = []
+  tab.press("z")
+  wait(1s)
+  expect score(tab) == "0 of 6 caught" and Speaker.heard.is_empty()
+  carry_on(tab, 271, [420])
+  wait_until_solid()
+  expect Speaker.heard.sorted() == [seed] + List.filled(6, caught_fleck) + List.filled(6, ending)
 }

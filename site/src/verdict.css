@@ -1,7 +1,7 @@
 .verdict { display: grid; gap: 0.5rem; outline: none; animation: appear 0.6s; }
 h3 { margin: 0; font: italic 400 1.8rem/1.1 var(--font-heading); }
 .grade-flawless h3 { color: var(--gold); }
-p { margin: 0 0 0.3rem; color: var(--soft); }
+p { margin: 0 var(--take-back-room) 0.3rem 0; color: var(--soft); }
 
 .choices { display: grid; grid-template-columns: 1fr 1fr; gap: 0.5rem; }
 .choices > button { min-height: 2.75rem; }
