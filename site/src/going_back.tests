@@ -129,3 +129,55 @@ test "going back doesn't offer a discarded slab again, but dropping the last see
   carry_on(tab, 30, [150])
   expect saved_slab(tab, :lesson(1)) == slab_of(:lesson(1), [30, 150])
 }
+
+test "a click or a tap on a wasted seed in the row returns it and the later ones" {
+  set_time_limit(120s)
+  tab = open_page("/?flask=12")
+  press_at(tab, [208, 276, 354, 440, 545, 587])
+  expect seed_states(tab)[4] == "Amethyst, wasted" and score(tab).starts_with("5 of 21 caught")
+  amethyst = "Go back to seed 5, the amethyst"
+  if each(false, true) { tab.tap(amethyst) } else { tab.click(amethyst) }
+  expect score(tab) == "3 of 21 caught"
+  expect seed_states(tab) == [
+    "Ruby, dropped",
+    "Citrine, dropped",
+    "Emerald, dropped",
+    "Sapphire, dropped",
+    "Amethyst, next",
+    "Ruby, waiting",
+    "Citrine, waiting",
+  ]
+
+  carry_on(tab, 440, [507, 587, 662])
+  wait_until_solid()
+  expect score(tab) == "21 of 21 caught"
+  expect saved_slab(tab, :lesson(12)) == slab_of(:lesson(12), [208, 276, 354, 440, 507, 587, 662])
+}
+
+test "the player's fallen seeds can be reached by Tab, and no others are buttons" {
+  set_time_limit(120s)
+  tab = open_page("/?flask=5")
+  expect tab.count(css(".seeds button")) == 0
+  press_at(tab, [30, 90])
+  expect tab.count(css(".seeds button")) == 2
+  tab.press_in("How to play", "tab")
+  tab.press("tab")
+  expect tab.is_focused("Go back to seed 2, the sapphire")
+  tab.press(each("space", "enter"))
+  expect tab.is_focused("Carry on")
+  expect seed_states(tab) == ["Amethyst, dropped", "Sapphire, next", "Citrine, waiting"]
+  tab.click("Show me")
+  wait(4s)
+  expect seed_states(tab)[0] == "Amethyst, dropped" and tab.count(css(".seeds button")) == 0
+}
+
+test "a seed in the row goes back from the verdict too, and a double click goes no further" {
+  set_time_limit(120s)
+  tab = open_page("/?flask=5")
+  press_at(tab, [30, 90, 150])
+  wait_until_solid()
+  expect tab.count(css(".verdict")) == 1
+  tab.double_click("Go back to seed 2, the sapphire")
+  carry_on(tab, 30, [])
+  expect seed_states(tab) == ["Amethyst, dropped", "Sapphire, next", "Citrine, waiting"]
+}

@@ -78,6 +78,9 @@ test "wherever the player clicks, and after any of the buttons, keys still keep 
     css(".flecks p"),
     css("#cabinet h2", text: "Your cabinet"),
     "Take back",
+    the_flask(),
+    the_flask(),
+    "Go back to seed 1, the citrine",
     "Start over",
     "Pause",
     "Slow",

@@ -15,13 +15,24 @@ h2 { margin: 0.15rem 0 0.4rem; font: 400 2.4rem/1.1 var(--font-heading); }
   padding: 0.3rem;
   border: 1px solid var(--line);
   border-radius: 0.7rem;
-  transition: opacity 0.3s, border-color 0.3s, background-color 0.3s;
+  transition: border-color 0.3s, background-color 0.3s;
+}
+
+.seeds button {
+  position: absolute;
+  inset: 0;
+  width: 100%;
+  height: 100%;
+  min-height: 0;
+  border-radius: inherit;
+  touch-action: manipulation;
 }
 
 .seeds :global(svg), .pips :global(svg) { display: block; width: 100%; height: 100%; }
 .seeds .seed-next { border-color: var(--gold); background: rgb(255 255 255 / 0.08); }
-.seeds .seed-dropped { border-color: transparent; opacity: 0.35; }
-.seeds .seed-wasted { border-color: transparent; }
+.seeds .seed-dropped, .seeds .seed-wasted { border-color: transparent; }
+.seed-dropped :global(svg) { opacity: 0.35; }
+.seeds li:has(button:hover) { border-color: var(--soft); }
 
 .flecks p { margin: 0; color: var(--soft); }
 .flecks b { color: var(--foreground); font: 400 2rem/1.2 var(--font-heading); }
@@ -29,7 +40,7 @@ h2 { margin: 0.15rem 0 0.4rem; font: 400 2.4rem/1.1 var(--font-heading); }
 
 .pips { display: flex; margin-top: 0.35rem; }
 .pips span { position: relative; flex: 0 1 1.7rem; min-width: 0; height: 1.7rem; }
-.pips :global(svg) { transition: opacity 0.3s, scale 0.3s; }
+.seeds :global(svg), .pips :global(svg) { transition: opacity 0.3s, scale 0.3s; }
 .fleck-afloat :global(svg) { opacity: 0.5; scale: 0.7; }
 .fleck-lost :global(svg), .seed-wasted :global(svg) { opacity: 0.3; }
 
@@ -41,6 +52,7 @@ h2 { margin: 0.15rem 0 0.4rem; font: 400 2.4rem/1.1 var(--font-heading); }
   place-content: center;
   color: var(--alarm);
   font-size: 1.4rem;
+  pointer-events: none;
 }
 
 /* This has room for the verdict too, so that nothing jumps when it appears. */

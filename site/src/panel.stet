@@ -49,6 +49,13 @@ view Seeds() {
         state = state_of(i)
         <li class="seed-{state.name}">
           <Gem seed={seed}/>
+          if state is :dropped | :wasted and game.session.can_go_back() {
+            <button
+              class="plain"
+              aria-label="Go back to seed {i + 1}, the {seed.mineral.name}"
+              on.click={game.go_back(i)}
+            ></button>
+          }
           <span class="sr-only">"{seed.mineral.title}, {state.name}"</span>
         </li>
       }

@@ -90,3 +90,13 @@ test "going back is silent, and a fleck that's caught again chimes again" {
   wait_until_solid()
   expect Speaker.heard.sorted() == [seed] + List.filled(6, caught_fleck) + List.filled(6, ending)
 }
+
+test "nothing chimes on going back past a wasted seed, to flecks that are still caught" {
+  set_time_limit(120s)
+  tab = open_page("/?flask=12")
+  press_at(tab, [208, 276, 354, 440, 545, 587])
+  Speaker.heard = []
+  tab.click("Go back to seed 5, the amethyst")
+  wait(1s)
+  expect score(tab) == "3 of 21 caught" and Speaker.heard.is_empty()
+}
