@@ -58,7 +58,7 @@ pub view Controls() {
     <Control
       icon={icons.lightbulb}
       label="Hints"
-      aria-pressed={game.shows_hints}
+      aria-pressed={game.session.shows_hints}
       on.click={game.toggle_hints()}
     />
     <Control icon={icons.eye} label="Show me" on.click={game.demonstrate()}/>

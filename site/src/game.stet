@@ -22,7 +22,6 @@ pub live is_welcome = @opened_level is none
 pub var session = session_for(@chosen_level)
 pub var is_paused = false
 pub var is_slow = false
-pub var shows_hints = starts_with_hints(@chosen_level)
 
 pub live next_seed = @session.round.next_seed()
 pub live is_over = @session.round.is_over()
@@ -36,7 +35,6 @@ task follow_address {
   if @chosen_level != @opened_level {
     @opened_level = @chosen_level
     @session = session_for(@chosen_level)
-    @shows_hints = starts_with_hints(@chosen_level)
     begin()
   }
 }
@@ -66,8 +64,6 @@ fn session_for(level: Level?) -> Session {
   demo.advance(if prefers_stillness() { 60.0 } else { showcase_lead })
   demo
 }
-
-fn starts_with_hints(level: Level?) -> Bool { level == :lesson(1) }
 
 // The focus goes to the button that drops a seed, so that Space does that and nothing else.
 fn begin() {
@@ -125,7 +121,7 @@ pub fn take_back() {
   if @session.seed_to_take_back() is some(seed) { go_back(seed) }
 }
 
-pub fn toggle_hints() { @shows_hints = not @shows_hints }
+pub fn toggle_hints() { @session.toggle_hints() }
 
 pub fn toggle_slow() { @is_slow = not @is_slow }
 

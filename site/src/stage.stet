@@ -14,7 +14,7 @@ fn animate(canvas: HTMLCanvasElement) {
     if canvas.get_bounding_client_rect().bottom < 0.0 { continue }
     match_screen(canvas)
     pen = fresh_pen(canvas) else return
-    paint_scene(pen, game.session, game.shows_hints, now / 1000.0)
+    paint_scene(pen, game.session, now / 1000.0)
   }
 }
 

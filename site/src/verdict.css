@@ -2,6 +2,8 @@
 h3 { margin: 0; font: italic 400 1.8rem/1.1 var(--font-heading); }
 .grade-flawless h3 { color: var(--gold); }
 p { margin: 0 var(--take-back-room) 0.3rem 0; color: var(--soft); }
+.aid { margin: -0.8rem 0 0; }
+.unaided { color: var(--gold); }
 
 .choices { display: grid; grid-template-columns: 1fr 1fr; gap: 0.5rem; }
 .choices > button { min-height: 2.75rem; }

@@ -33,6 +33,13 @@ fn explanation() -> Text {
   "{@missed.with_noun("fleck", "flecks")} ended up in the wrong color."
 }
 
+table aid_note(went_back: Bool, used_hints: Bool) -> Str {
+  false | false => "This try was unaided."
+  true  | false => "You went back, so this try wasn't unaided."
+  false | true  => "Hints was on, so this try wasn't unaided."
+  true  | true  => "You went back and had Hints on, so it wasn't unaided."
+}
+
 // The focus goes to the words and not to a button, so that a late press of Space can't skip them.
 pub view Verdict() {
   <div
@@ -45,6 +52,11 @@ pub view Verdict() {
       if game.session.is_demo { "Like so" } else { {@earned.title} }
     </h3>
     <p>{explanation()}</p>
+    if @is_won {
+      <p class="aid" class.unaided={game.session.is_unaided()}>
+        {aid_note(game.session.aid.went_back, game.session.aid.used_hints)}
+      </p>
+    }
     <div class="choices">
       <button class.primary={not @is_won} on.click={game.restart()}>
         <Icon name={icons.rotate_ccw}/>

@@ -1,6 +1,7 @@
 import test_tabs { BrowserTab, css, wait }
 import ./helpers {
-  open_page, press_at, saved_slab, score, seed_states, slab_of, solve, store_slab, wait_until_solid,
+  carry_on, open_page, press_at, saved_slab, score, seed_states, slab_of, solve, store_slab,
+  wait_until_solid,
 }
 
 with test_tabs
@@ -13,7 +14,11 @@ test "a flawless slab leads to the next flask, and Back returns" {
   set_time_limit(120s)
   tab = open_page("/?flask=1")
   solve(tab, :lesson(1))
-  expect verdict(tab) == ["Flawless", "Every fleck is in a crystal of its own color."]
+  expect verdict(tab) == [
+    "Flawless",
+    "Every fleck is in a crystal of its own color.",
+    "Hints was on, so this try wasn't unaided.",
+  ]
 
   // A stray press doesn't take the slab away.
   tab.press("space")
@@ -135,6 +140,7 @@ test "there's nothing to swap for a worse slab, the very one that's kept, or a d
   tab.press("r")
   tab.click("Show me")
   wait(22s)
+  expect tab.count(css(".aid")) == 0
   expect tab.is_visible("Like so") and cabinet_note(tab).is_empty() and not tab.is_visible(swap)
 }
 
@@ -152,4 +158,24 @@ test "the swap doesn't replace a better slab that another tab has kept meanwhile
   if not is_heard { tab.click(swap) }
   expect saved_slab(tab, :lesson(1)) == better
   expect cabinet_note(tab).is_empty() and not tab.is_visible(swap)
+}
+
+test "a Flawless verdict says whether going back, Hints or both kept the try from being unaided" {
+  set_time_limit(120s)
+  (goes_back, has_hints, note) = each(
+    (false, false, "This try was unaided."),
+    (true, false, "You went back, so this try wasn't unaided."),
+    (true, true, "You went back and had Hints on, so it wasn't unaided."),
+  )
+
+  tab = open_page("/?flask=2")
+  if has_hints { tab.press("h") }
+  press_at(tab, [207, 297])
+  if goes_back {
+    tab.press("z")
+    carry_on(tab, 207, [297])
+  }
+
+  wait_until_solid()
+  expect verdict(tab) == ["Flawless", "Every fleck is in a crystal of its own color.", note]
 }

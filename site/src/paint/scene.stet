@@ -9,7 +9,7 @@ import ./marks
 import ./tools { Pen }
 
 // `seconds` is any steady clock, for the things that move by themselves.
-pub fn paint_scene(pen: Pen, session: Session, shows_hints: Bool, seconds: F64) {
+pub fn paint_scene(pen: Pen, session: Session, seconds: F64) {
   round = session.round
   route = round.setup.route
   dish.paint_liquid(pen, seconds)
@@ -17,7 +17,7 @@ pub fn paint_scene(pen: Pen, session: Session, shows_hints: Bool, seconds: F64) 
   if round.next_seed() is not none {
     dropper.paint_route(pen, route, round.clock)
     marks.paint_crosses(pen, session.crosses)
-    if shows_hints { marks.paint_hints(pen, session) }
+    if session.shows_hints { marks.paint_hints(pen, session) }
   }
 
   paint_flecks(pen, session.puzzle.flecks, round.flask, seconds)

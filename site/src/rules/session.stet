@@ -9,6 +9,15 @@ import ./route { ticks_per_second }
 // Once the seeds are gone there's nothing to do but watch, so time runs faster.
 const hurry = 2.5
 
+// The help that a try has had. Slow motion and pauses don't count.
+pub data Aid {
+  went_back: Bool = false,
+  // Hints has been on at some time since the first press.
+  saw_hints: Bool = false,
+  // A press came while it was on, or afterward. Until then, it can't have helped.
+  used_hints: Bool = false,
+}
+
 pub type Session {
   pub readonly level: Level,
   pub readonly puzzle: Puzzle,
@@ -21,6 +30,8 @@ pub type Session {
   pub readonly is_demo: Bool = false,
   // Where each seed fell before the player started over or took it back, by its place in the row.
   pub readonly crosses: Map<Int, Drop> = Map(),
+  pub readonly shows_hints: Bool,
+  pub readonly aid: Aid = Aid {},
 }
   // The player has the very dropper and seeds that the flecks were placed for.
   claim identical(@round.setup, @puzzle.setup)
@@ -28,10 +39,21 @@ pub type Session {
   claim if @is_demo { keeps_up(@round, @puzzle.solution) }
   // However a round ends, that's noted at once.
   claim (@ended_at is not none) == @round.is_over()
+  // A try begins with no help against it, and Hints is never on after that without being noted.
+  claim if @round.drops.is_empty() { @aid == Aid {} }
+  claim if @shows_hints and @can_go_back() { @aid.saw_hints }
+  // Help is only forgotten along with every press of the try.
+  claim every method { @round.drops.is_empty() or includes(@aid, (old self).aid) }
   // Nothing that the player does changes the flask's level or its puzzle.
   claim every method {
     @level == (old self).level and identical(@puzzle, (old self).puzzle)
   }
+
+spec fn includes(now: Aid, before: Aid) -> Bool {
+  (now.went_back or not before.went_back)
+    and (now.saw_hints or not before.saw_hints)
+    and (now.used_hints or not before.used_hints)
+}
 
 spec fn keeps_up(round: Round, presses: [Int]) -> Bool {
   round.follows(presses) and if presses.get(round.drops.size) is some(next) { round.clock < next }
@@ -42,7 +64,7 @@ pub fn Session.new(level: Level) -> Session {
   claim result.round.clock == 0 and result.round.drops.is_empty()
 
   puzzle = level.puzzle()
-  Session { level, round: Round(puzzle.setup), puzzle }
+  Session { level, round: Round(puzzle.setup), puzzle, shows_hints: level == :lesson(1) }
 }
 
 pub fn Session.restart(edit self, is_demo: Bool = false) {
@@ -55,6 +77,7 @@ pub fn Session.restart(edit self, is_demo: Bool = false) {
 
   @is_demo = is_demo
   @round = Round(@puzzle.setup)
+  @aid = Aid {}
   @fraction = 0.0
   @ended_at = none
 }
@@ -110,8 +133,12 @@ pub fn Session.go_back(edit self, seed: Size) {
       == (if seed <= i < was.drops.size { was.drops.get(i) } else { (old @crosses).get(i) })
   }
 
+  // Going back to the first seed begins a fresh try, and to any other it counts as help.
+  claim @aid == (if seed == 0 { Aid {} } else { Aid { ..old @aid, went_back: true } })
+
   mark(edit @crosses, @round.drops, seed)
   @round = @round.back_to(seed)
+  if seed == 0 { @aid = Aid {} } else { @aid.went_back = true }
   @fraction = 0.0
   @ended_at = if @round.is_over() { @round.clock } else { none }
 }
@@ -127,15 +154,42 @@ pub fn Session.press(edit self) {
 
   claim @round.clock == was.clock and @is_demo == old @is_demo
 
-  if @is_demo { return }
+  // It uses Hints if that's on, or has been since the try's first press.
+  claim if @round.drops.size > was.drops.size {
+    @aid.used_hints == (old @aid.used_hints or old @aid.saw_hints or @shows_hints)
+  }
+
+  claim @aid.went_back == old @aid.went_back
+  claim if not @shows_hints { @aid.saw_hints == old @aid.saw_hints }
+
+  if @is_demo or @round.next_seed() is none { return }
   @round.press()
+  if @shows_hints { @aid.saw_hints = true }
+  if @aid.saw_hints { @aid.used_hints = true }
   if @ended_at is none and @round.is_over() { @ended_at = @round.clock }
+}
+
+pub fn Session.toggle_hints(edit self) {
+  claim @shows_hints != old @shows_hints and identical(@round, old @round)
+
+  // Hints costs nothing until another press follows.
+  claim @is_unaided() == old @is_unaided()
+
+  @shows_hints = not @shows_hints
+  if @shows_hints and @can_go_back() { @aid.saw_hints = true }
+}
+
+pub fn Session.is_unaided(self) -> Bool {
+  claim result == not (@is_demo or @aid.went_back or @aid.used_hints)
+
+  not @is_demo and not @aid.went_back and not @aid.used_hints
 }
 
 pub fn Session.advance(edit self, seconds: F64) {
   // Time only goes forward, and never drops a seed for the player or takes one back.
   claim @round.clock >= old @round.clock and @is_demo == old @is_demo
   claim @is_demo or @round.drops == old @round.drops
+  claim @aid == old @aid
 
   // Once no seed is left to fall, the crystals are the ones that the flask will set with.
   claim if old @round.next_seed() is none {

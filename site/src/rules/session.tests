@@ -189,3 +189,72 @@ test "after any presses and going back, the flask is a straight try with the pre
   run_to(edit straight, session.round.clock)
   expect session.round == straight.round
 }
+
+type Step = press | toggle_hints | go_back(Seat) | take_back | wait | start_over | show_me
+
+// What a try has been through, and whether Hints was on just afterward.
+data Event { step: Step, has_hints: Bool }
+
+// The ticket's words: Hints was on at some time from the try's first press to its last.
+fn had_hints(events: [Event]) -> Bool {
+  first = events.find_where(event => event.step == :press) else return false
+  last = events.find_last_where(event => event.step == :press) else return false
+  events[first..=last].any(event => event.has_hints)
+}
+
+test "a try is unaided just when its history has no going back, and no Hints among its presses" (
+  turns: [(Bool, Step); 12],
+) {
+  set_time_limit(120s)
+
+  // Presses have to be common, or most tries would end before they began.
+  var steps = List<Step>()
+  for (presses_first, step) in turns {
+    if presses_first { steps.push(:press) }
+    steps.push(step)
+  }
+
+  var session = Session(:lesson(3)), events = List<Event>(), has_hints = false, is_demo = false
+  for step in steps {
+    match step {
+      :press => {
+        if is_demo or session.round.next_seed() is none { continue }
+        session.press()
+      }
+      :toggle_hints => {
+        session.toggle_hints()
+        has_hints = not has_hints
+      }
+      :go_back(seed) => {
+        if is_demo or seed >= session.round.drops.size { continue }
+        session.go_back(seed)
+      }
+      :take_back => session.go_back(session.seed_to_take_back() else continue)
+      :wait => session.advance(12.0)
+      :start_over | :show_me => {
+        is_demo = step == :show_me
+        session.restart(is_demo: is_demo)
+      }
+    }
+
+    events.push(Event { step, has_hints })
+    if session.round.drops.is_empty() { events.clear() }
+    went_back = events.any(event => event.step is :go_back(_) | :take_back)
+    expect session.shows_hints == has_hints
+    expect session.aid.went_back == went_back and session.aid.used_hints == had_hints(events)
+    expect session.is_unaided() == not (is_demo or went_back or had_hints(events))
+  }
+}
+
+test "Hints after the last press costs nothing, unless the player goes back and presses again" {
+  var session = pressed_at(:lesson(5), [218, 320])
+  session.toggle_hints()
+  session.toggle_hints()
+  session.advance(60.0)
+  session.press()
+  expect session.round.is_over() and session.is_unaided()
+  take_back(edit session)
+  expect session.aid.went_back and not session.aid.used_hints
+  press_at(edit session, [382])
+  expect session.aid.went_back and session.aid.used_hints
+}
