@@ -10,12 +10,17 @@ pub live kept = @saved.value
 // After a save fails, `kept` still shows the change, but only until the page is left.
 pub live is_stored = not @saved.has_failed
 
-pub fn offer(level: Level, slab: Slab) { @saved.change(it => it.offer(level.slug(), slab)) }
+pub fn offer(level: Level, slab: Slab, is_unaided: Bool) {
+  @saved.change(it => it.offer(level.slug(), slab, is_unaided: is_unaided))
+}
 
 pub fn prefer(level: Level, slab: Slab) { @saved.change(it => it.prefer(level.slug(), slab)) }
 
-pub fn discard(level: Level) { @saved.change(it => it.discard(level.slug())) }
+// Returns whether the flask had a star.
+pub fn discard(level: Level) -> Bool { @saved.change(it => it.discard(level.slug())) }
 
-pub fn restore(level: Level, slab: Slab) { @saved.change(it => it.restore(level.slug(), slab)) }
+pub fn restore(level: Level, slab: Slab, had_star: Bool) {
+  @saved.change(it => it.restore(level.slug(), slab, had_star))
+}
 
 pub fn recount(level: Level) { @saved.change(it => it.recount(level.slug())) }

@@ -154,7 +154,7 @@ fn drop_seed() {
 // offered in just that step, so that it's safe if the player leaves, and a discard is final.
 fn offer_if_decided(had_seed: Bool) {
   if had_seed and @next_seed is none and not @session.is_demo {
-    cabinet.offer(@session.level, @session.slab())
+    cabinet.offer(@session.level, @session.slab(), @session.is_unaided())
   }
 }
 

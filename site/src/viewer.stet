@@ -11,9 +11,9 @@ import ./shelves { SlabPicture }
 action discard(level: Level, slab: Slab) {
   overlap if running
 
-  cabinet.discard(level)
+  had_star = cabinet.discard(level)
   if await toasts.show_with_button("Discarded {level.title()}.", "Undo") {
-    cabinet.restore(level, slab)
+    cabinet.restore(level, slab, had_star)
   }
 }
 

@@ -79,8 +79,8 @@ fn Slab.is_possible(self) -> Bool {
 
 fn Slab.is_blank(self) -> Bool { @crystals.is_empty() or @flecks.is_empty() }
 
-// The best slab of each level, by the level's slug.
-pub data Collection { slabs: Map<Text, Slab> = Map() }
+// The best slab of each level, by the level's slug, and the slugs of the levels that have a star.
+pub data Collection { slabs: Map<Text, Slab> = Map(), stars: Set<Text> = Set() }
 pub Collection is Json
 
 // Reads the saved text. A bad slab never makes the others unreadable.
@@ -88,17 +88,22 @@ pub fn Collection.from_saved(text: Str) -> Collection? {
   (json.try_decode<Collection>(text) else try salvaged(text)).tidied()
 }
 
-// A saved collection whose slabs are still text.
-data Unread is Json { slabs: Map<Text, json.RawJson> }
+// A saved collection whose slabs and stars are still text.
+data Unread is Json { slabs: Map<Text, json.RawJson>, stars: json.RawJson? = none }
 
-// The slabs that can be read, out of a collection that can't be read as a whole.
+// The slabs and stars that can be read, out of a collection that can't be read as a whole.
 fn salvaged(text: Str) -> Collection? {
-  var slabs = Map<Text, Slab>()
-  for slug, saved in (try json.try_decode<Unread>(text)).slabs {
+  unread = try json.try_decode<Unread>(text)
+  var slabs = Map<Text, Slab>(), stars = Set<Text>()
+  for slug, saved in unread.slabs {
     if json.try_decode<Slab>(saved.text()) is some(slab) { slabs[slug] = slab }
   }
 
-  Collection { slabs }
+  if unread.stars is some(list) and json.try_decode<List<json.RawJson>>(list.text()) is some(all) {
+    stars.extend(all.filter_map(star => json.try_decode<Text>(star.text())))
+  }
+
+  Collection { slabs, stars }
 }
 
 // Growing every slab would slow a large cabinet, so this only recounts those whose score is
@@ -119,6 +124,7 @@ fn Collection.tidied(self) -> Collection {
   }
 
   claim every key, _ in result.slabs { @slabs.has(key) }
+  claim identical(result.stars, @stars)
 
   var slabs = Map<Text, Slab>()
   for slug, slab in @slabs {
@@ -126,7 +132,7 @@ fn Collection.tidied(self) -> Collection {
     slabs[slug] = if slab.is_possible() { slab } else { Slab { ..slab, caught: slab.true_count() } }
   }
 
-  Collection { slabs }
+  Collection { slabs, stars: @stars }
 }
 
 // Gives a kept slab the score that its crystals and flecks earn.
@@ -137,12 +143,13 @@ pub fn Collection.recount(edit self, slug: Str) {
 
   claim if not (old @slabs).has(slug) { identical(self, old self) }
   claim every key: Text { key == slug or @slabs.get(key) == (old @slabs).get(key) }
+  claim identical(@stars, old @stars)
 
   if edit @slabs.get(slug) is some(slab) { slab.caught = slab.true_count() }
 }
 
 // A slab only replaces one that really caught fewer, whatever that one's saved score says.
-pub fn Collection.offer(edit self, slug: Str, slab: Slab) {
+pub fn Collection.offer(edit self, slug: Str, slab: Slab, is_unaided: Bool = false) {
   claim if (old @slabs).get(slug) is some(was) and was.true_count() returns caught {
     @slabs.get(slug) == (if caught >= slab.caught { Slab { ..was, caught } } else { slab })
   }
@@ -158,6 +165,14 @@ pub fn Collection.offer(edit self, slug: Str, slab: Slab) {
     }
   }
 
+  // A Flawless slab from an unaided try earns its flask a star, whichever slab stays. No other
+  // offer earns one, and none costs one.
+  spec earns_star = is_unaided and slab.caught >= slab.flecks.size
+  claim every key: Text {
+    @stars.has(key) == ((old @stars).has(key) or (key == slug and earns_star))
+  }
+
+  if is_unaided and slab.grade() == :flawless { @stars.add(slug) }
   @recount(slug)
   if @slabs.get(slug) is some(kept) and kept.caught >= slab.caught { return }
   @slabs[slug] = slab
@@ -172,6 +187,7 @@ pub fn Collection.prefer(edit self, slug: Str, slab: Slab) {
 
   claim if not (old @slabs).has(slug) { @slabs.get(slug) == slab }
   claim every key: Text { key == slug or @slabs.get(key) == (old @slabs).get(key) }
+  claim identical(@stars, old @stars)
 
   @recount(slug)
   @keep(slug, slab)
@@ -185,22 +201,29 @@ pub fn Collection.keep(edit self, slug: Str, take slab: Slab) {
   // Playing again never costs the player a better slab, or the slab of another level.
   claim every key, was in old @slabs { @slabs.get(key) is some(now) and now.caught >= was.caught }
   claim every key: Text { key == slug or @slabs.get(key) == (old @slabs).get(key) }
+  claim identical(@stars, old @stars)
 
   if @slabs.get(slug) is some(best) and best.caught > slab.caught { return }
   @slabs[slug] = slab
 }
 
-pub fn Collection.discard(edit self, slug: Str) {
+// Returns whether the flask had a star, for Undo to bring back.
+pub fn Collection.discard(edit self, slug: Str) -> ignorable Bool {
   // That slab goes, and the others stay as they were, in the same order.
   claim not @slabs.has(slug)
   claim @slabs.entry_list() == (old @slabs).entry_list().filter(entry => entry.key != slug)
   claim every key: Text { key == slug or @slabs.get(key) == (old @slabs).get(key) }
 
+  // Its star goes with it, and no other does.
+  claim result == (old @stars).has(slug)
+  claim every key: Text { @stars.has(key) == ((old @stars).has(key) and key != slug) }
+
   @slabs.retain((key, _) => key != slug)
+  @stars.swap_remove(slug)
 }
 
 // Undoes the discarding of a slab. Any slab that's there now is the newer one, so it wins a tie.
-pub fn Collection.restore(edit self, slug: Str, slab: Slab) {
+pub fn Collection.restore(edit self, slug: Str, slab: Slab, had_star: Bool) {
   claim if (old @slabs).get(slug) is some(newer) and newer.true_count() returns caught {
     @slabs.get(slug) == (if caught >= slab.caught { Slab { ..newer, caught } } else { slab })
   }
@@ -208,12 +231,20 @@ pub fn Collection.restore(edit self, slug: Str, slab: Slab) {
   claim if not (old @slabs).has(slug) { @slabs.get(slug) == slab }
   claim every key: Text { key == slug or @slabs.get(key) == (old @slabs).get(key) }
 
+  // The star comes back whichever slab stays, and one that was earned since the discard is kept.
+  claim every key: Text {
+    @stars.has(key) == ((old @stars).has(key) or (key == slug and had_star))
+  }
+
   @offer(slug, slab)
+  if had_star { @stars.add(slug) }
 }
 
 pub fn Collection.best(self, level: Level) -> read Slab? { @slabs.get(level.slug()) }
 
 pub fn Collection.is_flawless(self, level: Level) -> Bool { @best(level)?.grade() == :flawless }
+
+pub fn Collection.has_star(self, level: Level) -> Bool { @stars.has(level.slug()) }
 
 // The lesson to play next: the first that's never been finished, or else the first that isn't
 // flawless.

@@ -154,7 +154,7 @@ test "after Undo, a flask has its best slab, and one from since the discard wins
   collection.offer("1", first.slab())
   collection.discard("1")
   for slab in later { collection.offer("1", slab) }
-  collection.restore("1", first.slab())
+  collection.restore("1", first.slab(), false)
   expect collection.slabs.keys() == ["1"]
   expect collection.slabs.get("1") == first_of_the_best(later + [first.slab()])
 }
@@ -169,4 +169,48 @@ test "of any run of tries, the cabinet has the first that caught the most" (trie
 
 fn first_of_the_best(slabs: [Slab]) -> Slab? {
   slabs.first_where(slab => slabs.all(other => other.caught <= slab.caught))
+}
+
+fn flawless(facing: lattice.Direction) -> Slab { Try { facing, is_ruby: [true; 3] }.slab() }
+
+test "only an unaided Flawless slab earns a star, even if the kept slab stays" {
+  var collection = Collection {}
+  collection.offer("1", Try { facing: 0, is_ruby: [true, true, false] }.slab(), is_unaided: true)
+  collection.offer("1", flawless(0))
+  collection.prefer("1", flawless(1))
+  expect collection.stars.is_empty()
+  collection.offer("1", flawless(2), is_unaided: true)
+  expect collection.slabs["1"] == flawless(1) and collection.stars == Set.of([Text("1")])
+}
+
+test "Undo brings a star back whichever slab stays, and keeps one that was earned since" {
+  (was_unaided, is_unaided) = (each(false, true), each(false, true))
+  var collection = Collection {}
+  collection.offer("1", flawless(0), is_unaided: was_unaided)
+  had_star = collection.discard("1")
+  expect collection == Collection {}
+  collection.offer("1", flawless(1), is_unaided: is_unaided)
+  collection.restore("1", flawless(0), had_star)
+  expect collection.slabs["1"] == flawless(1)
+  expect collection.has_star(:lesson(1)) == (was_unaided or is_unaided)
+}
+
+fn with_stars(cabinet: Str, stars: Str) -> Text {
+  cabinet.replace(`{"slabs":`, `{"stars":` + stars + `,"slabs":`)
+}
+
+test "a damaged slab costs no star, not even its own flask's" {
+  text = with_stars(old_cabinet, `["1","12"]`).replace(`"born":78`, `"born":"?"`)
+  cabinet = Collection.from_saved(text) else Collection {}
+  expect cabinet.slabs.keys() == ["12", "wild-6"]
+  expect cabinet.has_star(:lesson(1)) and cabinet.has_star(:lesson(12))
+}
+
+test "a damaged star costs no slab, and no other star" {
+  value = each("null", "true", "1e400", "[0]", `{}`, `"12"`)
+  is_one_star = each(true, false)
+  stars = if is_one_star { `["12",` + value + "]" } else { Text(value) }
+  cabinet = Collection.from_saved(with_stars(old_cabinet, stars)) else Collection {}
+  expect cabinet.slabs == old_collection().slabs
+  expect cabinet.has_star(:lesson(12)) == is_one_star and cabinet.stars.size <= 1
 }

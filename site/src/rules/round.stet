@@ -156,13 +156,14 @@ pub fn Round.tick(edit self) {
 pub fn Round.back_to(self, seed: Size) -> Round {
   require not @drops.is_empty() and seed <= @drops.size
   claim identical(result.setup, @setup) and result.drops == @drops[..seed]
-  claim result.clock == (if seed == 0 { max(0, @drops[0].tick - 120) } else { @drops[seed - 1].tick })
+  claim result.clock
+    == (if seed == 0 { max(0, @drops[0].tick - 120) } else { @drops[seed - 1].tick })
 
   // A seed that's taken back is ready to fall again.
   claim if @drops.get(seed) is some(drop) { result.next_seed() == drop.seed }
 
   clock = max(0, @drops[0].tick - run_up)
-  var round = Round { setup: @setup, clock, drops: [], flask: Flask() }
+  var round = Round { setup: copy @setup, clock, drops: [], flask: Flask() }
   for drop in @drops[..seed] {
     while round.clock < drop.tick { round.tick() }
     round.press()
