@@ -2,7 +2,7 @@
 import test_tabs { BrowserTab, css, wait }
 import ./helpers {
   carry_on, color_at, mineral_of, open_page, press_at, saved_slab, score, seed_states,
-  shows_whole_flask, slab_of, the_flask, tiles, wait_until_solid,
+  shows_whole_flask, slab_of, starred, the_flask, tiles, wait_until_solid,
 }
 import ./rules/lattice
 import ./rules/level { Level }
@@ -36,7 +36,8 @@ test "Z takes the last seed back from the verdict, and the try ends as a straigh
   expect saved_slab(tab, :lesson(5)) == slab_of(:lesson(5), [218, 320, 500])
   carry_on(tab, 320, [382])
   wait_until_solid()
-  expect tab.texts(css(".verdict h3")) == ["Flawless"]
+  expect tab.texts(css(".verdict h3")) == ["Flawless"] and starred(tab).is_empty()
+  expect tab.is_visible("You went back, so this try wasn't unaided.")
   expect saved_slab(tab, :lesson(5)) == slab_of(:lesson(5), [218, 320, 382])
 }
 
@@ -57,6 +58,9 @@ test "from a flask that set with a seed left, each Take back goes a seed further
 
   carry_on(tab, 98, [218, 320, 382])
   expect saved_slab(tab, :lesson(5)) == slab_of(:lesson(5), [218, 320, 382])
+
+  // That was a fresh try.
+  expect starred(tab) == ["Kite Weather"]
 }
 
 test "holding Z goes back once, and Z does nothing in a demonstration" {
@@ -76,7 +80,7 @@ test "holding Z goes back once, and Z does nothing in a demonstration" {
   expect tab.is_disabled("Take back")
   wait(18s)
   tab.press("z")
-  expect tab.is_visible("Like so") and tab.is_disabled("Take back")
+  expect tab.is_visible("Like so") and tab.is_disabled("Take back") and starred(tab).is_empty()
   expect saved_slab(tab, :lesson(2)) == slab_of(:lesson(2), [207, 208])
 }
 

@@ -104,6 +104,9 @@ pub fn seed_states(tab: BrowserTab) -> List<Text> { tab.texts(css(".seeds li")) 
 
 pub fn tiles(tab: BrowserTab) -> List<Text> { tab.texts(css(".tile small")) }
 
+// The titles of the cabinet's tiles that show a star.
+pub fn starred(tab: BrowserTab) -> List<Text> { tab.texts(css(".tile:has(.star) .title")) }
+
 pub fn score(tab: BrowserTab) -> Text { tab.texts(css(".flecks p")).join("") }
 
 pub fn color_at(tab: BrowserTab, canvas: Str, point: Point) -> TestColor {

@@ -8,16 +8,21 @@ import ./paint/tools { fresh_pen }
 import ./rules/collection { Slab }
 import ./rules/level { Level, all_lessons, lesson_count }
 import ./rules/puzzle { count_caught }
+import ./star { Star }
 import ./viewer { Viewer }
 
 pub view Shelves() {
   live flawless = all_lessons().count(level => cabinet.kept.is_flawless(level))
+  live unaided = all_lessons().count(level => cabinet.kept.has_star(level))
   live extras = cabinet.kept.extras()
 
   <section id="cabinet" class="cabinet">
     <header>
       <h2>"Your cabinet"</h2>
-      <p>"{@flawless} of {lesson_count} flawless"</p>
+      <p>
+        "{@flawless} of {lesson_count} flawless"
+        if @unaided > 0 { ", {@unaided} unaided" }
+      </p>
     </header>
     <ul>
       for level in all_lessons() key level.slug() { <Tile level={level}/> }
@@ -51,6 +56,7 @@ view Tile(level: Level) {
       }
       <span class="title">{level.title()}</span>
       <small>{@best.map(slab => slab.summary()) else "Still liquid"}</small>
+      <Star level={level}/>
     </button>
     if @best is some(slab) { <LookCloser level={level} slab={slab}/> }
   </li>

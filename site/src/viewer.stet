@@ -7,6 +7,7 @@ import ./rules/collection { Slab }
 import ./rules/level { Level }
 import ./sharing { CopyLink, SavePicture }
 import ./shelves { SlabPicture }
+import ./star { Star }
 
 action discard(level: Level, slab: Slab) {
   overlap if running
@@ -32,6 +33,7 @@ pub view Viewer(level: Level, slab: Slab, on.close) {
     />
     <h2>{level.title()}</h2>
     <p>{slab.summary()}</p>
+    <Star level={level}/>
     <div class="choices">
       <SavePicture class="primary" level={level} slab={slab}/>
       <CopyLink level={level}/>
