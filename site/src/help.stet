@@ -41,6 +41,12 @@ pub view Help() {
         <li>
           "Catch each fleck in a crystal of its own color. There's always a way to catch them all, starting in the dropper's first five seconds."
         </li>
+        <li>
+          "Take back, or Z, returns the last seed to the dropper, and pauses at the press before it. To go further back, click or tap a fallen seed in the row."
+        </li>
+        <li>
+          "A Flawless try earns its flask a star if it's unaided: you never went back, and Hints was off from your first press to your last. Slow and Pause are allowed, and going back to the first seed begins a fresh try."
+        </li>
       </ol>
       <div class="reference">
         <ul>

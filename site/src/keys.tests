@@ -20,6 +20,9 @@ test "each shortcut does what the help says" {
   expect tab.address() == "/?flask=3"
   tab.press("?")
   expect tab.is_visible(role(:dialog, "How to play"))
+  expect tab.has_text(css("dialog ol"), "Take back, or Z")
+    and tab.has_text(css("dialog ol"), "star if")
+  expect tab.has_text(css("dialog dl"), "Take back")
 }
 
 test "Space on another button presses that button, and drops nothing" {
