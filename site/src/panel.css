@@ -62,7 +62,7 @@ h2 { margin: 0.15rem 0 0.4rem; font: 400 2.4rem/1.1 var(--font-heading); }
   display: grid;
   gap: 0.6rem;
   align-content: start;
-  min-height: 13.5rem;
+  min-height: 14.25rem;
 }
 
 @media (max-height: 44rem) {
