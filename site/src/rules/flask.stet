@@ -147,6 +147,11 @@ pub spec fn Flask.was_taken(self, cell: Cell, crystals: Int, tick: Int) -> Bool 
   @arrivals[cell] is some(arrival) and arrival.tick <= tick and arrival.crystal < crystals
 }
 
+// Whether the first so many crystals had left any cell liquid at this tick.
+pub spec fn Flask.had_liquid(self, crystals: Int, tick: Int) -> Bool {
+  any cell in 0..cell_count { is_inside(cell) and not @was_taken(cell, crystals, tick) }
+}
+
 pub spec fn Flask.was_solid_by(self, tick: Int) -> Bool {
   @is_solid() and every cell in 0..cell_count {
     if is_inside(cell) { is_reached(@arrivals[cell], tick) }

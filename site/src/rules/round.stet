@@ -47,6 +47,10 @@ pub type Round {
     drop.is_wasted
       == @flask.was_taken(drop.cell, count_grown(@drops, i), drop.tick - @drops[0].tick)
   }
+  // No seed falls on a flask that has set.
+  claim every i, drop in @drops {
+    @flask.had_liquid(count_grown(@drops, i), drop.tick - @drops[0].tick)
+  }
   // The first press starts the flask's clock.
   claim @drops.is_empty() == @flask.crystals.is_empty()
   claim @flask.now == (if @drops.is_empty() { 0 } else { @clock - @drops[0].tick })
@@ -90,6 +94,22 @@ pub proof fn same_presses_same_slab(a: Round, b: Round, presses: [Int]) {
 
   lands_alike(a, b, presses.size)
   flask.same_crystals_same_slab(a.flask, b.flask)
+}
+
+// The same holds at every tick on the way, so a round that has gone back is like any other with
+// the presses that stand.
+pub proof fn same_presses_same_flask(a: Round, b: Round, presses: [Int]) {
+  require identical(a.setup, b.setup), a.was_pressed_at(presses), b.was_pressed_at(presses)
+  require a.clock == b.clock
+  claim a.drops == b.drops and a.flask.crystals == b.flask.crystals
+  claim every cell in 0..lattice.cell_count { a.flask.owner(cell) == b.flask.owner(cell) }
+
+  lands_alike(a, b, presses.size)
+  prove every cell in 0..lattice.cell_count { a.flask.owner(cell) == b.flask.owner(cell) } by {
+    (count, now) = (a.flask.crystals.size, a.flask.now)
+    if a.flask.was_taken(cell, count, now) { flask.grows_alike(a.flask, b.flask, count, now, cell) }
+    if b.flask.was_taken(cell, count, now) { flask.grows_alike(b.flask, a.flask, count, now, cell) }
+  }
 }
 
 // If one round could be pressed at these ticks without wasting a seed, so can any other.
@@ -164,11 +184,22 @@ pub fn Round.back_to(self, seed: Size) -> Round {
 
   clock = max(0, @drops[0].tick - run_up)
   var round = Round { setup: copy @setup, clock, drops: [], flask: Flask() }
-  for drop in @drops[..seed] {
-    while round.clock < drop.tick { round.tick() }
+  for at, drop in @drops[..seed] {
+    invariant begin_alike(round, self, at) and round.drops.size == at
+    invariant round.clock == (if at == 0 { clock } else { @drops[at - 1].tick })
+
+    while round.clock < drop.tick {
+      invariant begin_alike(round, self, at) and round.drops.size == at and round.clock <= drop.tick
+
+      round.tick()
+    }
+
+    proof is_ready_again(round, self)
     round.press()
   }
 
+  proof lands_alike(round, self, seed)
+  proof if seed < @drops.size { is_ready_again(round, self) }
   round
 }
 

@@ -41,7 +41,8 @@ pub type Session {
   claim (@ended_at is not none) == @round.is_over()
   // A try begins with no help against it, and Hints is never on after that without being noted.
   claim if @round.drops.is_empty() { @aid == Aid {} }
-  claim if @shows_hints and @can_go_back() { @aid.saw_hints }
+  claim if @shows_hints and not @is_demo and not @round.drops.is_empty() { @aid.saw_hints }
+  claim every method except [toggle_hints] { @shows_hints == (old self).shows_hints }
   // Help is only forgotten along with every press of the try.
   claim every method { @round.drops.is_empty() or includes(@aid, (old self).aid) }
   // Nothing that the player does changes the flask's level or its puzzle.
@@ -84,6 +85,10 @@ pub fn Session.restart(edit self, is_demo: Bool = false) {
 
 // Moves the crosses of this seed and the later ones to where they fell.
 fn mark(edit crosses: Map<Int, Drop>, drops: [Drop], first: Size) {
+  claim every i: Int {
+    crosses.get(i) == (if first <= i < drops.size { drops.get(i) } else { (old crosses).get(i) })
+  }
+
   for seed in first..drops.size { crosses[seed] = drops[seed] }
 }
 
@@ -176,7 +181,7 @@ pub fn Session.toggle_hints(edit self) {
   claim @is_unaided() == old @is_unaided()
 
   @shows_hints = not @shows_hints
-  if @shows_hints and @can_go_back() { @aid.saw_hints = true }
+  if @shows_hints and not @is_demo and not @round.drops.is_empty() { @aid.saw_hints = true }
 }
 
 pub fn Session.is_unaided(self) -> Bool {

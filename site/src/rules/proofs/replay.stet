@@ -14,6 +14,7 @@ proof fn lands_alike(a: Round, b: Round, count: Int) {
   claim count_grown(a.drops, count) == count_grown(b.drops, count)
   claim count_grown(a.drops, count) <= min(a.flask.crystals.size, b.flask.crystals.size)
   claim every i in 0..count_grown(a.drops, count) { a.flask.crystals[i] == b.flask.crystals[i] }
+  claim every i in 0..count { a.drops[i] == b.drops[i] }
   decreases count
 
   if count > 0 {
@@ -28,5 +29,25 @@ proof fn lands_alike(a: Round, b: Round, count: Int) {
 
     // Whichever crystal was in this seed's way in one round was in its way in the other.
     prove a.drops[last].is_wasted == b.drops[last].is_wasted
+  }
+}
+
+// A round that's being played again is still liquid wherever it was when its next seed fell.
+proof fn is_ready_again(round: Round, played: Round) {
+  require begin_alike(round, played, round.drops.size)
+  require played.drops.get(round.drops.size) is some(next) and round.clock <= next.tick
+  claim not round.is_over()
+
+  count = round.drops.size
+  lands_alike(round, played, count)
+  prove is_accounted_for(played.drops, count, played.flask)
+  (grown, tick) = (round.flask.crystals.size, played.drops[count].tick - played.drops[0].tick)
+  prove played.flask.had_liquid(grown, tick)
+  prove every cell in 0..lattice.cell_count {
+    if round.flask.owner(cell) is not none { played.flask.was_taken(cell, grown, tick) }
+  } by {
+    if round.flask.was_taken(cell, grown, round.flask.now) {
+      flask.grows_alike(round.flask, played.flask, grown, round.flask.now, cell)
+    }
   }
 }
