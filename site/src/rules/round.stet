@@ -188,11 +188,7 @@ pub fn Round.back_to(self, seed: Size) -> Round {
     invariant begin_alike(round, self, at) and round.drops.size == at
     invariant round.clock == (if at == 0 { clock } else { @drops[at - 1].tick })
 
-    while round.clock < drop.tick {
-      invariant begin_alike(round, self, at) and round.drops.size == at and round.clock <= drop.tick
-
-      round.tick()
-    }
+    while round.clock < drop.tick { round.tick() }
 
     proof is_ready_again(round, self)
     round.press()

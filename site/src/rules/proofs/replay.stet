@@ -40,8 +40,9 @@ proof fn is_ready_again(round: Round, played: Round) {
 
   count = round.drops.size
   lands_alike(round, played, count)
-  prove is_accounted_for(played.drops, count, played.flask)
   (grown, tick) = (round.flask.crystals.size, played.drops[count].tick - played.drops[0].tick)
+
+  // The first time, some cell was still liquid, and nothing is solid now that wasn't then.
   prove played.flask.had_liquid(grown, tick)
   prove every cell in 0..lattice.cell_count {
     if round.flask.owner(cell) is not none { played.flask.was_taken(cell, grown, tick) }
