@@ -11,6 +11,8 @@ const hurry = 2.5
 
 // The help that a try has had. Slow motion and pauses don't count.
 pub data Aid {
+  // A demonstration dropped its first seeds.
+  took_over: Bool = false,
   went_back: Bool = false,
   // Hints has been on at some time since the first press.
   saw_hints: Bool = false,
@@ -45,13 +47,18 @@ pub type Session {
   claim every method except [toggle_hints] { @shows_hints == (old self).shows_hints }
   // Help is only forgotten along with every press of the try.
   claim every method { @round.drops.is_empty() or includes(@aid, (old self).aid) }
+  // However a demonstration's seeds come to be the player's, that counts as help.
+  claim every method {
+    if (old self).is_demo and not @is_demo and not @round.drops.is_empty() { @aid.took_over }
+  }
   // Nothing that the player does changes the flask's level or its puzzle.
   claim every method {
     @level == (old self).level and identical(@puzzle, (old self).puzzle)
   }
 
 spec fn includes(now: Aid, before: Aid) -> Bool {
-  (now.went_back or not before.went_back)
+  (now.took_over or not before.took_over)
+    and (now.went_back or not before.went_back)
     and (now.saw_hints or not before.saw_hints)
     and (now.used_hints or not before.used_hints)
 }
@@ -148,6 +155,29 @@ pub fn Session.go_back(edit self, seed: Size) {
   @ended_at = if @round.is_over() { @round.clock } else { none }
 }
 
+pub fn Session.can_take_over(self) -> Bool {
+  claim result == (@is_demo and 0 < @round.drops.size < @puzzle.setup.seeds.size)
+
+  @is_demo and not @round.drops.is_empty() and @round.next_seed() is not none
+}
+
+// Makes a demonstration the player's own try, from the tick at which its latest seed fell.
+pub fn Session.take_over(edit self) {
+  require @can_take_over()
+  spec was = old @round
+  claim not @is_demo and @round.drops == was.drops
+  claim @round.clock == was.drops[was.drops.size - 1].tick
+  claim identical(@crosses, old @crosses) and not @is_unaided()
+
+  // The player isn't too late for the rest of the solution, and has a seed ready for it.
+  claim keeps_up(@round, @puzzle.solution) and @round.next_seed() is not none
+
+  @round = @round.back_to(@round.drops.size)
+  @is_demo = false
+  @aid = Aid { took_over: true, saw_hints: @shows_hints }
+  @fraction = 0.0
+}
+
 pub fn Session.press(edit self) {
   // A press releases one seed, at the tick that the dropper has got to.
   spec was = old @round
@@ -164,7 +194,7 @@ pub fn Session.press(edit self) {
     @aid.used_hints == (old @aid.used_hints or old @aid.saw_hints or @shows_hints)
   }
 
-  claim @aid.went_back == old @aid.went_back
+  claim @aid.went_back == old @aid.went_back and @aid.took_over == old @aid.took_over
   claim if not @shows_hints { @aid.saw_hints == old @aid.saw_hints }
 
   if @is_demo or @round.next_seed() is none { return }
@@ -185,9 +215,9 @@ pub fn Session.toggle_hints(edit self) {
 }
 
 pub fn Session.is_unaided(self) -> Bool {
-  claim result == not (@is_demo or @aid.went_back or @aid.used_hints)
+  claim result == not (@is_demo or @aid.took_over or @aid.went_back or @aid.used_hints)
 
-  not @is_demo and not @aid.went_back and not @aid.used_hints
+  not @is_demo and not @aid.took_over and not @aid.went_back and not @aid.used_hints
 }
 
 pub fn Session.advance(edit self, seconds: F64) {

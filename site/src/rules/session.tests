@@ -165,6 +165,53 @@ test "going back moves only the returned seeds' crosses, and starting over repla
   expect cross_ticks(session) == [some(60), none, none]
 }
 
+fn shown_until(level: Level, tick: Int) -> Session {
+  var session = Session(level)
+  session.restart(is_demo: true)
+  run_to(edit session, tick)
+  session
+}
+
+test "a demonstration can be taken over from its first seed's tick until just before its last's" {
+  (tick, expected) = each((0, false), (217, false), (218, true), (381, true), (382, false))
+  expect shown_until(:lesson(5), tick).can_take_over() == expected
+  expect not pressed_at(:lesson(5), [218]).can_take_over()
+}
+
+test "taking over after any seed gives a straight try, which the rest of the solution finishes" {
+  set_time_limit(120s)
+  level = Level.lesson(each(1..=12))
+  solution = level.puzzle().solution
+  fallen = each(1..solution.size)
+  var session = shown_until(level, each(solution[fallen - 1], solution[fallen] - 1))
+  session.advance(0.5 / 60.0)
+  session.take_over()
+  expect session.round == pressed_at(level, solution[..fallen]).round and session.fraction == 0.0
+  press_at(edit session, solution[fallen..])
+  session.advance(60.0)
+  expect session.caught() == session.puzzle.flecks.size and not session.is_unaided()
+}
+
+test "once it's taken over, the flask sets without another seed unless the player presses" {
+  var session = shown_until(:lesson(12), 500)
+  session.take_over()
+  session.advance(70.0)
+  expect session.round.is_over()
+  expect session.round.drops.map(drop => drop.tick) == [208, 276, 354, 440]
+}
+
+test "taking over moves no cross, and its seeds then leave crosses as the player's own do" {
+  var session = pressed_at(:lesson(5), [100, 150])
+  session.restart(is_demo: true)
+  run_to(edit session, 350)
+  session.take_over()
+  expect cross_ticks(session) == [some(100), some(150), none]
+  take_back(edit session)
+  expect cross_ticks(session) == [some(100), some(320), none]
+  session.restart()
+  expect cross_ticks(session) == [some(218), none, none]
+}
+
 // A wait, and then a press or a try at going back.
 data Turn { wait: u8, back_to: Seat? }
 type Seat = Int where 0 <= it < 4
@@ -190,19 +237,28 @@ test "after any presses and going back, the flask is a straight try with the pre
   expect session.round == straight.round
 }
 
-type Step = press | toggle_hints | go_back(Seat) | take_back | wait | start_over | show_me
+type Step =
+  | press
+  | toggle_hints
+  | go_back(Seat)
+  | take_back
+  | wait
+  | start_over
+  | show_me
+  | take_over
 
 // What a try has been through, and whether Hints was on just afterward.
 data Event { step: Step, has_hints: Bool }
 
-// The ticket's words: Hints was on at some time from the try's first press to its last.
+// The ticket's words: Hints was on at some time from the try's first press to its last. A try
+// that's taken over has had its first press by then.
 fn had_hints(events: [Event]) -> Bool {
-  first = events.find_where(event => event.step == :press) else return false
+  first = events.find_where(event => event.step is :press | :take_over) else return false
   last = events.find_last_where(event => event.step == :press) else return false
   events[first..=last].any(event => event.has_hints)
 }
 
-test "a try is unaided just when its history has no going back, and no Hints among its presses" (
+test "a try is unaided just when it has no taking over, no going back and no Hints among its presses" (
   turns: [(Bool, Step); 12],
 ) {
   set_time_limit(120s)
@@ -235,14 +291,23 @@ test "a try is unaided just when its history has no going back, and no Hints amo
         is_demo = step == :show_me
         session.restart(is_demo: is_demo)
       }
+      :take_over => {
+        // By now a demonstration has dropped two seeds of the three.
+        session.restart(is_demo: true)
+        session.advance(7.0)
+        session.take_over()
+        is_demo = false
+        events.clear()
+      }
     }
 
     events.push(Event { step, has_hints })
     if session.round.drops.is_empty() { events.clear() }
     went_back = events.any(event => event.step is :go_back(_) | :take_back)
-    expect session.shows_hints == has_hints
+    took_over = events.any(event => event.step == :take_over)
+    expect session.shows_hints == has_hints and session.aid.took_over == took_over
     expect session.aid.went_back == went_back and session.aid.used_hints == had_hints(events)
-    expect session.is_unaided() == not (is_demo or went_back or had_hints(events))
+    expect session.is_unaided() == not (is_demo or took_over or went_back or had_hints(events))
   }
 }
 
