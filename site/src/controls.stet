@@ -13,12 +13,17 @@ pub view DropButton() {
     autofocus
     aria-disabled={game.next_seed is none and not game.is_paused and not game.session.is_demo}
     on.pointerdown={if event.button == 0 { game.press(event.time_stamp) }}
-    on.click={if event.click_count == 0 { game.press(event.time_stamp) }}
+    on.click={
+      if event.click_count == 0 { game.press(event.time_stamp) }
+      game.finish_press()
+    }
     on.keydown={if event.key is " " | "Enter" { press_by_key(event) }}
     on.keyup.space.prevent={}
   >
     if game.is_paused {
       "Carry on"
+    } else if game.can_take_over {
+      "Take over"
     } else if game.session.is_demo {
       "My turn"
     } else if game.next_seed is some(seed) {

@@ -64,10 +64,10 @@ test "Show me plays the solution, and then hands over" {
   expect tab.is_visible("Drop the sapphire") and not tab.is_visible("One way to do it")
 }
 
-test "a press during a demonstration starts the player's own try, with all the seeds" {
+test "a press after a demonstration's last seed starts the player's own try, with all the seeds" {
   tab = open_page("/?flask=3")
   tab.click("Show me")
-  wait(6s)
+  wait(8s)
   expect tab.is_visible("One way to do it") and seed_states(tab)[0] == "Sapphire, dropped"
   tab.press("space")
   expect not tab.is_visible("One way to do it") and seed_states(tab)[0] == "Sapphire, next"

@@ -25,6 +25,7 @@ pub var is_slow = false
 
 pub live next_seed = @session.round.next_seed()
 pub live is_over = @session.round.is_over()
+pub live can_take_over = @session.can_take_over() and not @is_paused and not @is_welcome
 
 // How far the session has been brought, on the clock of frames and events.
 var stopwatch = Stopwatch()
@@ -121,6 +122,17 @@ pub fn take_back() {
   if @session.seed_to_take_back() is some(seed) { go_back(seed) }
 }
 
+fn take_over() {
+  @session.take_over()
+  pause()
+}
+
+// Only a press that took over leaves the game paused. The page mustn't scroll before a click is
+// over, or a tap would end on whatever came under the finger.
+pub fn finish_press() {
+  if @is_paused { Window.scroll_into_view("flask") }
+}
+
 pub fn toggle_hints() { @session.toggle_hints() }
 
 pub fn toggle_slow() { @is_slow = not @is_slow }
@@ -159,7 +171,9 @@ fn offer_if_decided(had_seed: Bool) {
 }
 
 // The game is first brought up to the moment of the press, so that it isn't rounded to a frame.
+// Taking over goes by what's shown instead, since catching up could drop one more seed, or the last.
 pub fn press(time_stamp: F64) {
+  if @can_take_over { return take_over() }
   catch_up(time_stamp)
   if @is_welcome {
     open_suggestion()

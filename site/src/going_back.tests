@@ -1,20 +1,11 @@
 // Going back to a seed. The slab that's saved afterward shows that the game went to the right tick.
 import test_tabs { BrowserTab, css, wait }
 import ./helpers {
-  carry_on, color_at, mineral_of, open_page, press_at, saved_slab, score, seed_states,
-  shows_whole_flask, slab_of, starred, the_flask, tiles, wait_until_solid,
+  carry_on, mark_at, open_page, press_at, saved_slab, score, seed_states, shows_whole_flask,
+  slab_of, starred, the_flask, tiles, wait_until_solid,
 }
-import ./rules/lattice
-import ./rules/level { Level }
-import ./rules/seed { Mineral }
 
 with test_tabs
-
-// The color that's painted where a seed would fall at this tick.
-fn mark_at(tab: BrowserTab, level: Level, tick: Int) -> Mineral? {
-  wait(250ms)
-  mineral_of(color_at(tab, the_flask(), lattice.center(level.puzzle().setup.route.cell_at(tick))))
-}
 
 fn hold_z(tab: BrowserTab) {
   tab.key_down("z")

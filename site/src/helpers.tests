@@ -2,6 +2,7 @@ import json
 import test_tabs { BrowserTab, TestColor, TestFile, becomes_true, css, open_blank_tab, role, wait }
 import ./paint/tools { half_width }
 import ./rules/collection { Collection, Slab }
+import ./rules/lattice
 import ./rules/level { Level }
 import ./rules/point { Point }
 import ./rules/puzzle { count_caught }
@@ -76,6 +77,14 @@ pub fn press_at(tab: BrowserTab, ticks: [Int]) {
   }
 }
 
+// Starts a demonstration, and lets it play until this tick.
+pub fn watch_until(tab: BrowserTab, tick: Int) {
+  tab.click("Show me")
+  wait_ticks(tick)
+}
+
+pub fn wait_ticks(ticks: Int) { wait(Duration.from_ms((ticks * 1000 + 500) / 60)) }
+
 // Ends a pause that began at the tick `from`, and presses at these ticks of the dropper's clock.
 pub fn carry_on(tab: BrowserTab, from: Int, ticks: [Int]) {
   expect tab.is_visible("Paused")
@@ -112,6 +121,12 @@ pub fn score(tab: BrowserTab) -> Text { tab.texts(css(".flecks p")).join("") }
 pub fn color_at(tab: BrowserTab, canvas: Str, point: Point) -> TestColor {
   scale = tab.bounding_box(canvas).width / (2.0 * half_width)
   tab.color_at(canvas, (point.x + half_width) * scale, (point.y + half_width) * scale)
+}
+
+// The color that's painted where a seed would fall at this tick.
+pub fn mark_at(tab: BrowserTab, level: Level, tick: Int) -> Mineral? {
+  wait(250ms)
+  mineral_of(color_at(tab, the_flask(), lattice.center(level.puzzle().setup.route.cell_at(tick))))
 }
 
 // The mineral that a person would take a color for, or none for the dark liquid.

@@ -45,6 +45,7 @@ pub fn press_by_key(event: KeyEvent) {
   if event.repeat { return }
   return_to_flask()
   game.press(event.time_stamp)
+  game.finish_press()
 }
 
 // A key can end a pause from as far away as the cabinet. A pointer that ends one is on the game

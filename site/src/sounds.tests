@@ -1,5 +1,5 @@
 import test_tabs { css, wait }
-import ./helpers { carry_on, open_page, press_at, score, the_flask, wait_until_solid }
+import ./helpers { carry_on, open_page, press_at, score, the_flask, wait_until_solid, watch_until }
 
 // Each kind of chime is told by how many seconds it rings for.
 const seed = 0.7
@@ -99,4 +99,19 @@ test "nothing chimes on going back past a wasted seed, to flecks that are still 
   tab.click("Go back to seed 5, the amethyst")
   wait(1s)
   expect score(tab) == "3 of 21 caught" and Speaker.heard.is_empty()
+}
+
+test "taking over is silent, and a fleck that's caught again chimes again" {
+  set_time_limit(120s)
+  tab = open_page("/?flask=12")
+  tab.resize(390, 800)
+  watch_until(tab, 500)
+  expect score(tab) == "4 of 21 caught"
+  Speaker.heard = []
+  tab.tap(the_flask())
+  wait(1s)
+  expect score(tab) == "3 of 21 caught" and Speaker.heard.is_empty()
+  carry_on(tab, 440, [])
+  wait(1s)
+  expect Speaker.heard == [caught_fleck]
 }

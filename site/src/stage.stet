@@ -33,7 +33,10 @@ pub view Stage() {
       role="img"
       aria-label="The flask"
       on.pointerdown={if event.button == 0 and not game.is_welcome { game.press(event.time_stamp) }}
-      on.pointerup={if event.button == 0 and game.is_welcome { game.open_suggestion() }}
+      on.pointerup={
+        if event.button != 0 { return }
+        if game.is_welcome { game.open_suggestion() } else { game.finish_press() }
+      }
       on.mount={await animate(element)}
     ></canvas>
     if game.is_paused {
