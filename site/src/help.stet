@@ -45,7 +45,10 @@ pub view Help() {
           "Take back, or Z, returns the last seed to the dropper, and pauses at the press before it. To go further back, click or tap a fallen seed in the row."
         </li>
         <li>
-          "A Flawless try earns its flask a star if it's unaided: you never went back, and Hints was off from your first press to your last. Slow and Pause are allowed, and going back to the first seed begins a fresh try."
+          "Show me plays a solution. Between its first seed and its last you can take over, by the main button, Space or the flask. The fallen seeds stay, and the game pauses at the last of them."
+        </li>
+        <li>
+          "A Flawless try earns its flask a star if it's unaided: you didn't take over or go back, and Hints was off from your first press to your last. Slow and Pause are allowed, and going back to the first seed begins a fresh try."
         </li>
       </ol>
       <div class="reference">

@@ -22,6 +22,7 @@ test "each shortcut does what the help says" {
   expect tab.is_visible(role(:dialog, "How to play"))
   expect tab.has_text(css("dialog ol"), "Take back, or Z")
     and tab.has_text(css("dialog ol"), "star if")
+  expect tab.has_text(css("dialog ol"), "you can take over")
   expect tab.has_text(css("dialog dl"), "Take back")
 }
 

@@ -33,11 +33,12 @@ fn explanation() -> Text {
   "{@missed.with_noun("fleck", "flecks")} ended up in the wrong color."
 }
 
-table aid_note(went_back: Bool, used_hints: Bool) -> Str {
-  false | false => "This try was unaided."
-  true  | false => "You went back, so this try wasn't unaided."
-  false | true  => "Hints was on, so this try wasn't unaided."
-  true  | true  => "You went back and had Hints on, so it wasn't unaided."
+table aid_note(took_over: Bool, went_back: Bool, used_hints: Bool) -> Str {
+  true  | _     | _     => "You took over, so this try wasn't unaided."
+  false | false | false => "This try was unaided."
+  false | true  | false => "You went back, so this try wasn't unaided."
+  false | false | true  => "Hints was on, so this try wasn't unaided."
+  false | true  | true  => "You went back and had Hints on, so it wasn't unaided."
 }
 
 // The focus goes to the words and not to a button, so that a late press of Space can't skip them.
@@ -53,8 +54,9 @@ pub view Verdict() {
     </h3>
     <p>{explanation()}</p>
     if @is_won {
+      aid = game.session.aid
       <p class="aid" class.unaided={game.session.is_unaided()}>
-        {aid_note(game.session.aid.went_back, game.session.aid.used_hints)}
+        {aid_note(aid.took_over, aid.went_back, aid.used_hints)}
       </p>
     }
     <div class="choices">

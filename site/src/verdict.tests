@@ -1,7 +1,7 @@
 import test_tabs { BrowserTab, css, wait }
 import ./helpers {
   carry_on, open_page, press_at, saved_slab, score, seed_states, slab_of, solve, store_slab,
-  wait_until_solid,
+  wait_until_solid, watch_until,
 }
 
 with test_tabs
@@ -178,4 +178,25 @@ test "a Flawless verdict says whether going back, Hints or both kept the try fro
 
   wait_until_solid()
   expect verdict(tab) == ["Flawless", "Every fleck is in a crystal of its own color.", note]
+}
+
+test "a Flawless verdict says that the player took over, whatever other help there was" {
+  set_time_limit(120s)
+  tab = open_page("/?flask=5")
+  watch_until(tab, 350)
+  tab.press("space")
+  if each(false, true) {
+    tab.press("h")
+    tab.press("z")
+    carry_on(tab, 218, [320, 382])
+  } else {
+    carry_on(tab, 320, [382])
+  }
+
+  wait_until_solid()
+  expect verdict(tab) == [
+    "Flawless",
+    "Every fleck is in a crystal of its own color.",
+    "You took over, so this try wasn't unaided.",
+  ]
 }
