@@ -1,5 +1,7 @@
-import test_tabs { css, wait }
-import ./helpers { open_page, seed_states, the_flask }
+import test_tabs { BrowserTab, css, wait }
+import ./helpers { open_page, seed_states, the_flask, watch_until }
+import ./paint/tools { half_width }
+import ./rules/lattice
 
 with test_tabs
 
@@ -32,6 +34,29 @@ test "on a phone, Take back is in reach, and in the same place in play and on th
   tab.tap("Take back")
   expect tab.is_visible("Paused")
     and seed_states(tab)[..2] == ["Citrine, dropped", "Amethyst, next"]
+}
+
+fn expect_in_the_clear(tab: BrowserTab, words: Str) {
+  (flask, badge) = (tab.bounding_box(the_flask()), tab.bounding_box(css(".banner", text: words)))
+  top_of_liquid = flask.y + flask.height * (1.0 - F64(lattice.radius) / half_width) / 2.0
+  expect badge.y >= -0.5 and badge.y + badge.height <= top_of_liquid
+  expect not tab.bounding_boxes(css("hgroup, h1, nav")).any(box => box.overlaps(badge))
+}
+
+test "the badges cover no liquid and no words, on a phone either way up or a laptop" {
+  set_time_limit(120s)
+  tab = open_page("/?flask=12")
+  for (width, height) in [(320, 640), (390, 800), (844, 390), (820, 1100), (1280, 640)] {
+    tab.resize(width, height)
+    watch_until(tab, 210)
+    tab.scroll_by(css("html"), 0.0, -2000.0)
+    expect_in_the_clear(tab, "One way to do it")
+
+    // Taking over scrolls no further than the flask's top.
+    tab.scroll_by(css("html"), 0.0, 2000.0)
+    tab.press("space")
+    expect_in_the_clear(tab, "Paused")
+  }
 }
 
 test "random clicks and keys never break the page" {

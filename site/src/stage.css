@@ -10,15 +10,21 @@ canvas {
 /* While there are seeds to drop, a touch is a press and not the start of a scroll. */
 canvas.armed { cursor: pointer; touch-action: none; }
 
+/* The liquid begins just over 5% of the way down. On a small flask, a badge shrinks to fit between
+   there and the top of the half-rem gap above the canvas. */
 .banner {
   position: absolute;
-  top: 0.5%;
+  bottom: 95%;
+  display: grid;
+  align-content: center;
+  height: min(2.4rem, 5% + 0.45rem);
   margin: 0;
-  padding: 0.3rem 1.1rem;
+  padding: 0 1em;
   border: 1px solid var(--line);
   border-radius: 2rem;
   background: var(--night);
   font-family: var(--font-heading);
-  font-size: 1.1rem;
+  font-size: clamp(0.85rem, 3.8vmin, 1.1rem);
+  line-height: 1;
   pointer-events: none;
 }
