@@ -171,7 +171,7 @@ fn offer_if_decided(had_seed: Bool) {
 }
 
 // The game is first brought up to the moment of the press, so that it isn't rounded to a frame.
-// Taking over goes by what's shown instead, since catching up could drop one more seed, or the last.
+// Taking over goes by what's shown instead, since catching up could drop another seed.
 pub fn press(time_stamp: F64) {
   if @can_take_over { return take_over() }
   catch_up(time_stamp)

@@ -19,6 +19,13 @@ test "Play, Space and a click on the flask all open the first lesson, and drop n
   expect tab.is_visible("Play")
 }
 
+test "the demonstration on the first screen can't be taken over, even with the page in focus" {
+  tab = open_page("/")
+  tab.click(css(".welcome h2"))
+  tab.press("space")
+  expect tab.address() == "/?flask=1" and tab.is_visible("Drop the ruby")
+}
+
 test "the demonstration on the first screen adds nothing to the cabinet" {
   set_time_limit(120s)
   tab = open_page("/")

@@ -41,12 +41,18 @@ pub type Session {
   claim if @is_demo { keeps_up(@round, @puzzle.solution) }
   // However a round ends, that's noted at once.
   claim (@ended_at is not none) == @round.is_over()
-  // A try begins with no help against it, and Hints is never on after that without being noted.
-  claim if @round.drops.is_empty() { @aid == Aid {} }
+  // Help only counts in the player's try, from its first seed. Hints is never on after that without
+  // being noted.
+  claim if @is_demo or @round.drops.is_empty() { @aid == Aid {} }
   claim if @shows_hints and not @is_demo and not @round.drops.is_empty() { @aid.saw_hints }
   claim every method except [toggle_hints] { @shows_hints == (old self).shows_hints }
   // Help is only forgotten along with every press of the try.
   claim every method { @round.drops.is_empty() or includes(@aid, (old self).aid) }
+  // In the player's try, only a press drops a seed, and only a restart brings a demonstration back.
+  claim every method except [press] {
+    (old self).is_demo or @round.drops.size <= (old self).round.drops.size
+  }
+  claim every method except [restart] { (old self).is_demo or not @is_demo }
   // However a demonstration's seeds come to be the player's, that counts as help.
   claim every method {
     if (old self).is_demo and not @is_demo and not @round.drops.is_empty() { @aid.took_over }
