@@ -62,3 +62,67 @@ All three also happen at 1000 by 560, 1200 by 700 and 1920 by 1000. After a sing
 - The badge at 13 sizes of screen, with normal and large text. It never covered the liquid.
 
 I didn't try a real phone, another browser or a screen reader, and I counted chimes but heard none.
+
+## 2027-01-09, a second look, at 8cccbad
+
+I played the built site in a real Chromium, and looked where the first review hadn't: short screens,
+the browser's history, dates and the pictures. I found two bugs. Neither loses anything that's saved,
+and I saw neither at 390 by 800. The sizes below are about what a phone has left under its browser's
+bars. The first review's bug is still open, since no code has changed.
+
+### Bug: on a short screen, Take back jumps as the flask sets, and Next flask takes its place
+
+**Input.** On a 375 by 629 phone, open flask 5 and tap the flask at ticks 218, 320 and 500. While it
+crystallizes, aim at the middle of **Take back**, and tap there just after the verdict appears.
+
+**The right answer.** The citrine is taken back. README.md says "**Take back** is in the same place
+in play and on the verdict, so a second click can't land on another button."
+
+**What it did.** The page scrolled by itself as the flask set, and **Take back** moved up 82 pixels.
+The tap hit **Next flask** and opened flask 6. The try was gone, and the browser's Back gave a liquid
+flask 5. The same tap opens flask 6 at 360 by 640 and 360 by 616. At 390 by 664 it does nothing, and
+at 375 by 553 **Copy link** is under it.
+
+The button can also move between two taps. At 375 by 553, play the try above, tap **Try again**, and
+press at 219, 320 and 500. Tap the middle of **Take back** three times. Only one seed comes back,
+because the first tap moves the button down 56 pixels. At 390 by 800, all three come back.
+
+### Bug: on a short screen, Try again starts with the top of the flask off the screen
+
+**Input.** On a 375 by 553 phone, play flask 5 at 218, 320 and 500, and tap **Try again**. Play it at
+219, 320 and 500, which ties, and tap **Try again**. Never scroll.
+
+**The right answer.** The whole flask is in view, as it was for the first try. The game is all about
+watching the dropper, and the flask and its buttons fit on this screen.
+
+**What it did.** The try started with the top 30 of the liquid's 254 pixels off the screen. At tick
+218, when the solution drops the amethyst, the dropper and the spot under it couldn't be seen. In
+flask 7, one Flawless try and **Try again** hide 15 pixels, and a tie hides 48. A phone on its side,
+at 844 by 340, loses 24 and 48 there.
+
+### For the owner to decide
+
+1. **Should the verdict pull the page back from the cabinet?** At 1366 by 768, drop both seeds of
+   flask 2 and wheel down to the cabinet. As the flask sets, the page jumps back about 600 pixels.
+2. **Should the letter keys work on a keyboard that isn't Latin?** With a Russian layout's key events,
+   the keys in the places of Z, P and R do nothing.
+3. **Should Space start the game after How to play is closed on the first screen?** If it was opened
+   by a click, Space opens it again. That screen says "click, tap or press Space".
+4. **Should a tab start saving again once there's room?** With storage full, finish flask 2. Make
+   room, and finish flask 3 in a second tab. The first tab doesn't show that slab, and can't store
+   flask 4's either. It says so at each verdict, and the second tab's slab is safe.
+
+### What else I tried, and found sound
+
+- Back and Forward through the first screen, flasks and `#cabinet`. Leaving the site in the middle
+  of a try and coming back, after another tab had saved: the try was paused, and no slab was lost.
+- **Daily** in five time zones from UTC−12 to UTC+14, and with the clock moved on a day.
+- The solutions of flasks 1, 11 and 12, one and three laps late. Each saved the very same slab.
+- Six discards at once, and then six Undos, which brought back every slab and star. A quick double
+  tap on a tile's large view doesn't discard, even where **Discard** comes up under the finger.
+- By eye: the hints of all twelve lessons, a saved PNG, forced colors, and How to play at 320 pixels
+  wide. The order of Tab, and **Copy link** on plain HTTP, which reported success.
+- Memory over 36 demonstrations and large views, which grew by about 1 MB and then levelled off.
+
+Phones and keyboard layouts were emulated, and most exact ticks came from a clock that I stepped. The
+first bug also showed on the real clock. I didn't try another browser or a screen reader.
