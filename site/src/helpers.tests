@@ -12,12 +12,31 @@ import ./rules/seed { Mineral }
 pub fn the_flask() -> Text { role(:img, "The flask") }
 
 // A small window and few frames keep the tests quick, since every frame is really painted.
-pub fn open_page(address: Str) -> BrowserTab {
+pub fn open_page(address: Str, width: Int = 1000, height: Int = 560) -> BrowserTab {
   tab = open_blank_tab()
-  tab.resize(1000, 560)
+  tab.resize(width, height)
   tab.set_frame_rate(4)
   tab.visit(address)
   tab
+}
+
+// How far down the page has scrolled.
+pub fn scrolled(tab: BrowserTab) -> F64 { -tab.bounding_box(css(".page")).y }
+
+pub fn scroll_to(tab: BrowserTab, offset: F64) {
+  tab.scroll_by(css("html"), 0.0, offset - scrolled(tab))
+}
+
+// The spot on the screen where a target's middle is now.
+pub fn middle_of(tab: BrowserTab, target: Str) -> Point {
+  box = tab.bounding_box(target)
+  Point { x: box.x + box.width / 2.0, y: box.y + box.height / 2.0 }
+}
+
+// Unlike a tap on a target, this never scrolls, and hits whatever has come to that spot.
+pub fn tap_at(tab: BrowserTab, spot: Point) {
+  tab.finger_down(css(".page"), spot.x, spot.y + scrolled(tab))
+  tab.finger_up()
 }
 
 pub fn shows_whole_flask(tab: BrowserTab) -> Bool {
