@@ -10,7 +10,6 @@ pub view DropButton() {
   <button
     id="drop"
     class="primary main"
-    autofocus
     aria-disabled={game.next_seed is none and not game.is_paused and not game.session.is_demo}
     on.pointerdown={if event.button == 0 { game.press(event.time_stamp) }}
     on.click={

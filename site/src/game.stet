@@ -1,11 +1,11 @@
 // The game's state, and what the player can do to it.
-import browser
 import router
 import time
 import ./cabinet
 import ./rules/level { Level, wild_count }
 import ./rules/session { Session }
 import ./rules/stopwatch { Stopwatch }
+import ./screen
 
 // The first screen demonstrates this flask, and joins it this many seconds in.
 const showcase = Level.wild(3)
@@ -38,6 +38,10 @@ task follow_address {
     @session = session_for(@chosen_level)
     begin()
   }
+}
+
+task begin_linked_flask {
+  if not @is_welcome { begin() }
 }
 
 task repeat_showcase {
@@ -76,9 +80,7 @@ fn begin() {
 // After a real click on some other button, Space should drop a seed and not click that again. The
 // focus moves at once and without scrolling, so a dialog that the click opens gives it back there.
 pub fn reclaim_space_key(click: PointerEvent) {
-  if click.click_count > 0 and document.get_element_by_id("drop") is some(button) {
-    button.focus(prevent_scroll: true)
-  }
+  if click.click_count > 0 { screen.focus_now("drop") }
 }
 
 pub fn open(level: Level) {
@@ -114,8 +116,8 @@ pub fn demonstrate() {
 pub fn go_back(seed: Size) {
   @session.go_back(seed)
   pause()
-  Window.focus("drop")
-  Window.scroll_into_view("flask")
+  screen.focus("drop")
+  screen.show_flask()
 }
 
 pub fn take_back() {
@@ -130,7 +132,7 @@ fn take_over() {
 // Only a press that took over leaves the game paused. The page mustn't scroll before a click is
 // over, or a tap would end on whatever came under the finger.
 pub fn finish_press() {
-  if @is_paused { Window.scroll_into_view("flask") }
+  if @is_paused { screen.show_flask() }
 }
 
 pub fn toggle_hints() { @session.toggle_hints() }

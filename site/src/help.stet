@@ -6,6 +6,7 @@ import ./game
 import ./gem { Gem }
 import ./keys
 import ./rules/seed { Mineral, Seed }
+import ./screen
 
 var is_open = false
 
@@ -15,12 +16,9 @@ pub fn show() {
 }
 
 // The dialog gives the focus back to the button that opened it, where Space would open it again.
-action close() {
-  restart if running
-
+fn close() {
   @is_open = false
-  await next_draw()
-  Window.focus("drop")
+  screen.focus("drop")
 }
 
 pub view Help() {

@@ -2,6 +2,7 @@
 import widgets/shortcuts { Command }
 import ./game
 import ./help
+import ./screen
 import ./sounds
 
 pub type Shortcut = take_back | restart | pause | slow | hints | next | mute | help
@@ -51,5 +52,5 @@ pub fn press_by_key(event: KeyEvent) {
 // A key can end a pause from as far away as the cabinet. A pointer that ends one is on the game
 // already, and the page mustn't move under it.
 fn return_to_flask() {
-  if game.is_paused { Window.scroll_into_view("flask") }
+  if game.is_paused { screen.show_flask() }
 }

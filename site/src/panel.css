@@ -55,14 +55,16 @@ h2 { margin: 0.15rem 0 0.4rem; font: 400 2.4rem/1.1 var(--font-heading); }
   pointer-events: none;
 }
 
-/* This has room for the verdict too, so that nothing jumps when it appears. */
+/* This has room for the longest verdict, so that nothing moves when one appears. The last of that
+   room is the space above the cabinet's heading. */
 .actions {
   --take-back-room: 5rem;
   position: relative;
   display: grid;
   gap: 0.6rem;
   align-content: start;
-  min-height: 14.25rem;
+  min-height: 18.25rem;
+  margin-bottom: -4rem;
 }
 
 @media (max-height: 44rem) {
@@ -75,17 +77,17 @@ h2 { margin: 0.15rem 0 0.4rem; font: 400 2.4rem/1.1 var(--font-heading); }
   .panel { gap: 0.5rem; }
   h2 { margin: 0; font-size: 1.6rem; }
   .advice { font-size: 0.88rem; line-height: 1.35; }
-  .standing { grid-template-columns: 1fr auto; align-items: center; gap: 0.5rem; }
+  .standing { grid-template-columns: 1fr auto; align-items: center; gap: 0.5rem; min-height: 2.6rem; }
   .standing h3, .pips { display: none; }
   .seeds ol { gap: 0.15rem; margin: 0; }
   .seeds li { flex-basis: 2.6rem; padding: 0.15rem; border-radius: 0.5rem; }
   .flecks p { min-width: 7rem; font-size: 0.85rem; line-height: 1.1; text-align: right; }
   .flecks b { font-size: 1.4rem; }
-  .actions { gap: 0.5rem; min-height: 0; }
+  .actions { gap: 0.5rem; }
 }
 
 @media (max-aspect-ratio: 1/1), (max-width: 34rem) {
   .panel { display: contents; }
   hgroup { order: -1; text-align: center; }
-  .standing { min-height: 2.6rem; }
+  .actions { min-height: 20.75rem; }
 }

@@ -39,7 +39,7 @@ const screens: List<(Int, Int)> = [(320, 568), (375, 553), (844, 340), (1000, 56
 
 // Where the things that a player looks at or aims for are on the screen.
 fn landmarks(tab: BrowserTab) -> List<BoundingBox> {
-  tab.bounding_boxes(css(".masthead, #flask canvas, #take-back, #cabinet header"))
+  tab.bounding_boxes(css(".masthead, #flask canvas, #take-back, #cabinet header:first-child"))
 }
 
 fn expect_still_until_verdict(tab: BrowserTab) {

@@ -1,4 +1,4 @@
-.stage { position: relative; display: grid; justify-items: center; scroll-margin-top: 0.5rem; }
+.stage { position: relative; display: grid; justify-items: center; }
 
 canvas {
   width: 100%;
