@@ -1,5 +1,5 @@
 // What's in view as a try or a demonstration starts.
-import test_tabs { BrowserTab, css }
+import test_tabs { BrowserTab, css, wait }
 import ./helpers {
   middle_of, open_page, press_at, scroll_to, scrolled, seed_states, tap_at, the_flask,
   wait_until_solid,
@@ -47,4 +47,85 @@ test "after Try again on a short phone, three quick taps on one spot take three 
   spot = middle_of(tab, "Take back")
   for _ in 0..3 { tap_at(tab, spot) }
   expect seed_states(tab)[..3] == ["Citrine, next", "Amethyst, waiting", "Emerald, waiting"]
+}
+
+// The first two have room for the flask and its button, and the others only for the flask.
+const screens: List<(Int, Int)> = [(375, 553), (844, 340), (375, 380), (480, 280)]
+
+fn expect_fresh_and_in_view(tab: BrowserTab, height: Int) {
+  expect seed_states(tab)[0].ends_with("next") and tab.count(css(".page :focus, .page:focus")) == 1
+  (flask, (top, bottom)) = (tab.bounding_box(the_flask()), game_span(tab))
+  expect flask.y >= 0.0 and flask.y + flask.height <= F64(height)
+  expect shows_game(tab, height) or bottom - top > F64(height)
+}
+
+// The ways to start that a control or a key gives, and that stay in the same flask.
+type Again = start_over | key_r | show_me | my_turn | my_turn_by_mouse | my_turn_by_key | own_tile
+
+fn start_again(tab: BrowserTab, way: Again, offset: F64) {
+  if way is :my_turn | :my_turn_by_mouse | :my_turn_by_key { tab.click("Show me") }
+  wait(1s)
+  scroll_to(tab, offset)
+  match way {
+    :start_over => tab.press_in("Start over", "enter")
+    :key_r => tab.press("r")
+    :show_me => tab.tap("Show me")
+    :my_turn => tab.tap("My turn")
+    :my_turn_by_mouse => tab.click(the_flask())
+    :my_turn_by_key => tab.press("space")
+    :own_tile => tab.tap(css(".tile", showing: "Head Start"))
+  }
+}
+
+test "each way to start again shows the flask, and its button if that fits, from above or below" {
+  set_time_limit(180s)
+  (width, height) = each(screens)
+  tab = open_page("/?flask=2", width: width, height: height)
+  for way in Again.all {
+    for offset in [0.0, 260.0] {
+      start_again(tab, way, offset)
+      expect_fresh_and_in_view(tab, height)
+    }
+  }
+}
+
+test "starting again doesn't scroll while the flask and its button are in view" {
+  set_time_limit(180s)
+  tab = open_page("/?flask=2", width: 375, height: 553)
+  scroll_to(tab, 0.0)
+  (top, _) = game_span(tab)
+
+  // These leave the row of controls in view too, and the second leaves no gap above the flask.
+  for offset in [100.0, top.floor()] {
+    for way in Again.all.filter(way => way != :own_tile) {
+      start_again(tab, way, offset)
+      expect scrolled(tab) == offset
+    }
+  }
+}
+
+type Opening = link | play | next | tile | daily | back | forward | reload
+
+test "each way to open a flask shows it, and its button if that fits" {
+  set_time_limit(180s)
+  (width, height) = each(screens)
+  tab = open_page("/?flask=2", width: width, height: height)
+  for way in Opening.all {
+    if way == :play { tab.visit("/") }
+    wait(1s)
+    scroll_to(tab, 900.0)
+    match way {
+      :link => tab.visit("/?flask=7#cabinet")
+      :play => tab.tap("Play")
+      :next => tab.press("n")
+      :tile => tab.tap(css(".tile", showing: "Kite Weather"))
+      :daily => tab.tap("Daily")
+      :back => tab.back()
+      :forward => tab.forward()
+      :reload => tab.reload()
+    }
+
+    wait(250ms)
+    expect_fresh_and_in_view(tab, height)
+  }
 }
