@@ -12,6 +12,7 @@
   --radius: 12px;
   --masthead: 3.75rem;
   --main-height: 3.4rem;
+  --least-flask: min(18rem, 100dvh - 1rem);
 }
 
 html, body { background: var(--night); }
@@ -25,7 +26,7 @@ html, body { background: var(--night); }
 /* The flask is as large as the window allows, with the panel beside it. */
 .bench {
   display: grid;
-  grid-template-columns: minmax(0, max(100dvh - var(--masthead) - 1rem, 18rem)) 21.5rem;
+  grid-template-columns: minmax(0, max(100dvh - var(--masthead) - 1rem, var(--least-flask))) 21.5rem;
   align-items: center;
   justify-content: center;
   gap: clamp(1rem, 4vw, 4rem);
@@ -52,7 +53,7 @@ dialog .close { position: absolute; top: 0.75rem; right: 0.75rem; }
 /* On an upright screen the panel goes above and below the flask. */
 @media (max-aspect-ratio: 1/1), (max-width: 34rem) {
   :root { --masthead: 3.25rem; --main-height: 3.1rem; }
-  .bench { grid-template-columns: minmax(0, max(100dvh - 22.5rem, 18rem)); gap: 0.5rem; padding: 0 0.75rem 1rem; }
+  .bench { grid-template-columns: minmax(0, max(100dvh - 22.5rem, var(--least-flask))); gap: 0.5rem; padding: 0 0.75rem 1rem; }
   .page { background-position: center top; }
 }
 

@@ -3,6 +3,7 @@ import icons { Icon }
 import ./game
 import ./gem { Gem }
 import ./keys { press_by_key }
+import ./screen
 
 // A seed drops as the button goes down, since timing is the whole game. A click that had no pointer
 // comes from assistive technology.
@@ -11,11 +12,12 @@ pub view DropButton() {
     id="drop"
     class="primary main"
     aria-disabled={game.next_seed is none and not game.is_paused and not game.session.is_demo}
-    on.pointerdown={if event.button == 0 { game.press(event.time_stamp) }}
-    on.click={
-      if event.click_count == 0 { game.press(event.time_stamp) }
-      game.finish_press()
+    on.pointerdown={
+      if event.button != 0 { return }
+      screen.hold_still()
+      game.press(event.time_stamp)
     }
+    on.click={if event.click_count == 0 { game.press(event.time_stamp) }}
     on.keydown={if event.key is " " | "Enter" { press_by_key(event) }}
     on.keyup.space.prevent={}
   >

@@ -36,12 +36,16 @@ task follow_address {
   if @chosen_level != @opened_level {
     @opened_level = @chosen_level
     @session = session_for(@chosen_level)
-    begin()
   }
-}
 
-task begin_linked_flask {
-  if not @is_welcome { begin() }
+  begin()
+
+  // Next the router may scroll to a link's fragment, or to where the player last left this address.
+  // That suits the first screen, but a try has to start in view.
+  if @is_welcome or router.arrival == :pushed { return }
+  await next_draw()
+  await sleep(0s)
+  screen.show_start("drop")
 }
 
 task repeat_showcase {
@@ -74,7 +78,7 @@ fn session_for(level: Level?) -> Session {
 fn begin() {
   @is_paused = false
   @stopwatch = Stopwatch()
-  Window.focus("drop")
+  screen.show_start(if @is_welcome { "play" } else { "drop" })
 }
 
 // After a real click on some other button, Space should drop a seed and not click that again. The
@@ -85,7 +89,6 @@ pub fn reclaim_space_key(click: PointerEvent) {
 
 pub fn open(level: Level) {
   if @opened_level == level { restart() } else { router.push("?flask={level.slug()}") }
-  Window.scroll_to("top")
 }
 
 pub fn open_wild() { open(:wild(Random.below(wild_count))) }
@@ -127,12 +130,7 @@ pub fn take_back() {
 fn take_over() {
   @session.take_over()
   pause()
-}
-
-// Only a press that took over leaves the game paused. The page mustn't scroll before a click is
-// over, or a tap would end on whatever came under the finger.
-pub fn finish_press() {
-  if @is_paused { screen.show_flask() }
+  screen.show_flask()
 }
 
 pub fn toggle_hints() { @session.toggle_hints() }

@@ -25,7 +25,7 @@ pub fn on_key(event: KeyEvent) {
   if event.key == " " and event.target_is_self { return press_by_key(event) }
   if event.repeat { return }
   shortcut = @listener.press(event, commands) else return
-  if shortcut is :restart | :pause { return_to_flask() }
+  if shortcut == :pause { return_to_flask() }
   match shortcut {
     :help => help.show()
     :mute => sounds.toggle()
@@ -46,7 +46,6 @@ pub fn press_by_key(event: KeyEvent) {
   if event.repeat { return }
   return_to_flask()
   game.press(event.time_stamp)
-  game.finish_press()
 }
 
 // A key can end a pause from as far away as the cabinet. A pointer that ends one is on the game

@@ -5,7 +5,7 @@ import ./help
 import ./sounds
 
 pub view Masthead() {
-  <header id="top" class="masthead">
+  <header class="masthead">
     <h1><a href="/">"Seeds in the Flask"</a></h1>
     <nav>
       <button class="ghost" on.click={game.open_daily()}>

@@ -2,7 +2,7 @@
 // the focus unless it's told not to, so the game doesn't use `autofocus`.
 import browser
 import page
-import ./rules/framing { Span, scroll_to_show }
+import ./rules/framing { Span, scroll_to_show, scroll_to_start }
 
 pub fn focus_now(id: Str) {
   if document.get_element_by_id(id) is some(element) { element.focus(prevent_scroll: true) }
@@ -16,15 +16,35 @@ pub action focus(id: Text) {
   focus_now(id)
 }
 
+// The page mustn't scroll before a click is over, or it would end on whatever came under the
+// pointer.
+pub action hold_still() {
+  restart if running
+
+  await Window.wait_for(["click", "pointercancel"])
+}
+
 pub action show_flask() {
   restart if running
 
+  await until not hold_still.running
   await next_draw()
-  scroll(scroll_to_show(span_of("#flask") else return, Window.size().1))
+  scroll(scroll_to_show(span_of("flask") else return, Window.size().1))
 }
 
-fn span_of(selector: Str) -> Span? {
-  box = try page.rect(selector)
+// Gives the main button the focus too, so that Space presses it.
+pub action show_start(button_id: Text) {
+  restart if running
+
+  focus(button_id)
+  await until not hold_still.running
+  await next_draw()
+  (some(flask), some(button)) = (span_of("flask"), span_of(button_id)) else return
+  scroll(scroll_to_start(flask, button, Window.size().1, window.scroll_y.to_int() else return))
+}
+
+fn span_of(id: Str) -> Span? {
+  box = try page.rect(page.id_selector(id))
   Span { top: try box.y.floor().to_int(), bottom: try (box.y + box.height).ceil().to_int() }
 }
 

@@ -28,3 +28,8 @@ canvas.armed { cursor: pointer; touch-action: none; }
   line-height: 1;
   pointer-events: none;
 }
+
+/* Here the panel can be taller than the window, and a flask that was centered on it would be cut off. */
+@media (max-height: 40rem) {
+  .stage { align-self: start; }
+}

@@ -3,6 +3,7 @@ import browser
 import ./game
 import ./paint/scene { paint_scene }
 import ./paint/tools { fresh_pen }
+import ./screen
 
 // More pixels than this cost frames, and can't be told apart.
 const most_pixels = 1600
@@ -32,11 +33,12 @@ pub view Stage() {
       class.armed={game.next_seed is not none and not game.is_welcome}
       role="img"
       aria-label="The flask"
-      on.pointerdown={if event.button == 0 and not game.is_welcome { game.press(event.time_stamp) }}
-      on.pointerup={
-        if event.button != 0 { return }
-        if game.is_welcome { game.open_suggestion() } else { game.finish_press() }
+      on.pointerdown={
+        if event.button != 0 or game.is_welcome { return }
+        screen.hold_still()
+        game.press(event.time_stamp)
       }
+      on.pointerup={if event.button == 0 and game.is_welcome { game.open_suggestion() }}
       on.mount={await animate(element)}
     ></canvas>
     if game.is_paused {

@@ -129,3 +129,8 @@ test "each way to open a flask shows it, and its button if that fits" {
     expect_fresh_and_in_view(tab, height)
   }
 }
+
+test "on a short phone, the first screen opens with its demonstration in view" {
+  tab = open_page("/", width: 375, height: 553)
+  expect tab.bounding_box(the_flask()).y >= 0.0 and tab.is_focused("Play")
+}

@@ -20,7 +20,7 @@ pub view Welcome() {
     if game.is_address_unknown {
       <p class="unknown" role="alert">"That link doesn't lead to a flask."</p>
     }
-    <button id="play" class="primary main" autofocus on.click={game.open_suggestion()}>
+    <button id="play" class="primary main" on.click={game.open_suggestion()}>
       match @suggestion {
         some(:lesson(1)) => "Play"
         some(level) => "Carry on with {level.title()}"
