@@ -33,7 +33,13 @@ pub fn middle_of(tab: BrowserTab, target: Str) -> Point {
   Point { x: box.x + box.width / 2.0, y: box.y + box.height / 2.0 }
 }
 
-// Unlike a tap on a target, this never scrolls, and hits whatever has come to that spot.
+// Unlike a click or a tap on a target, these never scroll, and hit whatever has come to that spot.
+pub fn click_at(tab: BrowserTab, spot: Point) {
+  tab.point_at(css(".page"), spot.x, spot.y + scrolled(tab))
+  tab.pointer_down()
+  tab.pointer_up()
+}
+
 pub fn tap_at(tab: BrowserTab, spot: Point) {
   tab.finger_down(css(".page"), spot.x, spot.y + scrolled(tab))
   tab.finger_up()
