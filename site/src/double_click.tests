@@ -1,6 +1,10 @@
 // A double click or tap whose first half opens a flask or starts a try.
 import test_tabs { BrowserTab, css, wait }
-import ./helpers { open_page, press_at, seed_states, the_flask, wait_until_solid }
+import ./helpers {
+  click_at, middle_of, open_page, press_at, scroll_to, scrolled, seed_states, tap_at, the_flask,
+  wait_until_solid,
+}
+import ./rules/point { Point }
 
 with test_tabs
 
@@ -49,4 +53,96 @@ test "a double click on the first screen's flask opens the first lesson, and dro
   tab = open_page("/", width: 1366, height: 768)
   tab.double_click(the_flask())
   expect tab.is_visible("First Frost") and seed_states(tab) == ["Ruby, next", "Sapphire, waiting"]
+}
+
+fn press_spot(tab: BrowserTab, spot: Point, is_finger: Bool) {
+  if is_finger { tap_at(tab, spot) } else { click_at(tab, spot) }
+}
+
+// The second half comes late, and a little to one side, as a person's does.
+fn expect_second_half_does_nothing(tab: BrowserTab, target: Str, is_finger: Bool) {
+  wait(1s)
+  tab.hover(target)
+  spot = middle_of(tab, target)
+  press_spot(tab, spot, is_finger)
+  wait(400ms)
+  before = (tab.screen(), scrolled(tab), tab.texts(css(":focus")))
+  press_spot(tab, spot + Point { x: -12.0, y: 9.0 }, is_finger)
+  expect (tab.screen(), scrolled(tab), tab.texts(css(":focus"))) == before
+}
+
+test "whatever starts a try, by mouse or by finger, the second half does nothing and Space drops" {
+  set_time_limit(180s)
+  (is_finger, width, height) = each((false, 1000, 560), (true, 375, 629))
+  tab = open_page("/", width: width, height: height)
+  for (before, target) in [
+    ("", "Play"),
+    ("", "Start over"),
+    ("Show me", "My turn"),
+    ("Show me", the_flask()),
+    ("", css(".tile", showing: "First Frost")),
+    ("", css(".tile", showing: "Head Start")),
+    ("Seeds in the Flask", the_flask()),
+    ("the verdict", "Try again"),
+    ("the verdict", "Next flask"),
+    ("", "Daily"),
+    ("", "Wild"),
+  ] {
+    match before {
+      "" => {}
+      "the verdict" => {
+        tab.press("space")
+        wait_until_solid()
+      }
+      else => tab.click(before)
+    }
+
+    expect_second_half_does_nothing(tab, target, is_finger)
+    tab.press("space")
+    expect seed_states(tab)[0].ends_with("dropped") and seed_states(tab)[1].ends_with("next")
+    wait(1s)
+  }
+}
+
+test "nor does it after Show me, taking over, or a Take back that scrolls the flask under it" {
+  set_time_limit(120s)
+  is_finger = each(false, true)
+  tab = open_page("/?flask=5", width: 375, height: 629)
+  expect_second_half_does_nothing(tab, "Show me", is_finger)
+  wait(5s)
+  expect_second_half_does_nothing(tab, each("Take over", the_flask()), is_finger)
+  expect tab.is_visible("Paused") and seed_states(tab)[2] == "Citrine, next"
+  scroll_to(tab, 300.0)
+  expect_second_half_does_nothing(tab, "Take back", is_finger)
+  expect tab.is_visible("Paused") and seed_states(tab)[1] == "Sapphire, next"
+}
+
+test "a press that's later or further off counts, and so does one after a key has started the try" {
+  set_time_limit(120s)
+  is_finger = each(false, true)
+  tab = open_page("/?flask=5")
+  spot = middle_of(tab, the_flask())
+  for (delay, distance) in [(510ms, 0.0), (100ms, 45.0)] {
+    wait(1s)
+    tab.click("Show me")
+    press_spot(tab, spot, is_finger)
+    wait(delay)
+    press_spot(tab, spot + Point { x: distance }, is_finger)
+    expect seed_states(tab)[..2] == ["Amethyst, dropped", "Sapphire, next"]
+  }
+
+  tab.press("r")
+  press_spot(tab, spot + Point { x: 45.0 }, is_finger)
+  expect seed_states(tab)[..2] == ["Amethyst, dropped", "Sapphire, next"]
+}
+
+test "each quick press on Take back returns a seed, even if the first scrolls the page a little" {
+  set_time_limit(120s)
+  is_finger = each(false, true)
+  tab = open_page("/?flask=5", width: 375, height: 629)
+  press_at(tab, [30, 90, 150])
+  scroll_to(tab, scrolled(tab) + tab.bounding_box(the_flask()).y.ceil() + 4.0)
+  spot = middle_of(tab, "Take back")
+  for _ in 0..3 { press_spot(tab, spot, is_finger) }
+  expect seed_states(tab) == ["Amethyst, next", "Sapphire, waiting", "Citrine, waiting"]
 }
