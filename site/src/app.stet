@@ -1,6 +1,7 @@
 // Seeds in the Flask. The rules are in rules/, the drawing is in paint/, and the state is in
 // game.stet.
 import widgets/toasts
+import ./double_click
 import ./game
 import ./help { Help }
 import ./keys
@@ -22,7 +23,16 @@ claim before Session.press { game.catch_up returned _ }
 // The page takes the focus when a click gives it to nothing else. With nothing in focus, it would
 // only get a copy of each key's event, with a later time stamp.
 view Page() {
-  <div class="page dark" tabindex="-1" on.keydown={keys.on_key(event)} on.pointerup={sounds.wake()}>
+  <div
+    class="page dark"
+    tabindex="-1"
+    on.keydown={keys.on_key(event)}
+    on.pointerdown={double_click.on_down(event)}
+    on.pointerup={
+      double_click.on_up(event)
+      sounds.wake()
+    }
+  >
     <Masthead/>
     <main>
       <div class="bench">

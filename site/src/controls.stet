@@ -1,5 +1,6 @@
 // The buttons that play the game.
 import icons { Icon }
+import ./double_click
 import ./game
 import ./gem { Gem }
 import ./keys { press_by_key }
@@ -13,7 +14,8 @@ pub view DropButton() {
     class="primary main"
     aria-disabled={game.next_seed is none and not game.is_paused and not game.session.is_demo}
     on.pointerdown={
-      if event.button != 0 { return }
+      double_click.on_down(event)
+      if event.button != 0 or double_click.is_ignoring { return }
       screen.hold_still()
       game.press(event.time_stamp)
     }

@@ -109,7 +109,7 @@ test "nor does it after Show me, taking over, or a Take back that scrolls the fl
   is_finger = each(false, true)
   tab = open_page("/?flask=5", width: 375, height: 629)
   expect_second_half_does_nothing(tab, "Show me", is_finger)
-  wait(5s)
+  wait(4s)
   expect_second_half_does_nothing(tab, each("Take over", the_flask()), is_finger)
   expect tab.is_visible("Paused") and seed_states(tab)[2] == "Citrine, next"
   scroll_to(tab, 300.0)

@@ -2,6 +2,7 @@
 import router
 import time
 import ./cabinet
+import ./double_click
 import ./rules/level { Level, wild_count }
 import ./rules/session { Session }
 import ./rules/stopwatch { Stopwatch }
@@ -78,6 +79,7 @@ fn session_for(level: Level?) -> Session {
 fn begin() {
   @is_paused = false
   @stopwatch = Stopwatch()
+  double_click.ignore_second_half()
   screen.show_start(if @is_welcome { "play" } else { "drop" })
 }
 
@@ -119,6 +121,7 @@ pub fn demonstrate() {
 pub fn go_back(seed: Size) {
   @session.go_back(seed)
   pause()
+  if not screen.shows_flask() { double_click.ignore_second_half() }
   screen.focus("drop")
   screen.show_flask()
 }
@@ -130,6 +133,7 @@ pub fn take_back() {
 fn take_over() {
   @session.take_over()
   pause()
+  double_click.ignore_second_half()
   screen.show_flask()
 }
 

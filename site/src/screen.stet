@@ -29,8 +29,12 @@ pub action show_flask() {
 
   await until not hold_still.running
   await next_draw()
-  scroll(scroll_to_show(span_of("flask") else return, Window.size().1))
+  scroll(distance_to_flask() else return)
 }
+
+pub fn shows_flask() -> Bool { distance_to_flask() == 0 }
+
+fn distance_to_flask() -> Int? { scroll_to_show(try span_of("flask"), Window.size().1) }
 
 // Gives the main button the focus too, so that Space presses it.
 pub action show_start(button_id: Text) {

@@ -1,5 +1,6 @@
 // The canvas that the game is played on.
 import browser
+import ./double_click
 import ./game
 import ./paint/scene { paint_scene }
 import ./paint/tools { fresh_pen }
@@ -34,7 +35,8 @@ pub view Stage() {
       role="img"
       aria-label="The flask"
       on.pointerdown={
-        if event.button != 0 or game.is_welcome { return }
+        double_click.on_down(event)
+        if event.button != 0 or double_click.is_ignoring or game.is_welcome { return }
         screen.hold_still()
         game.press(event.time_stamp)
       }

@@ -60,6 +60,7 @@ test "Wild gives a new flask each time" {
   tab = open_page("/")
   tab.click("Wild")
   first = tab.address()
+  wait(1s)
   tab.click("Wild")
   expect first.starts_with("/?flask=wild-") and tab.address() != first
 }
