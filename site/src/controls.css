@@ -1,4 +1,5 @@
 #drop { margin-right: var(--take-back-room); touch-action: manipulation; user-select: none; }
+#drop.armed { touch-action: none; }
 #drop :global(svg) { width: 2rem; height: 2rem; padding: 0.2rem; border-radius: 50%; background: var(--night); }
 
 .controls { display: grid; grid-auto-columns: 1fr; grid-auto-flow: column; gap: 0.25rem; }

@@ -1,25 +1,18 @@
 // The buttons that play the game.
 import icons { Icon }
-import ./double_click
 import ./game
 import ./gem { Gem }
 import ./keys { press_by_key }
-import ./screen
+import ./pointer
 
-// A seed drops as the button goes down, since timing is the whole game. A click that had no pointer
-// comes from assistive technology.
 pub view DropButton() {
   <button
     id="drop"
     class="primary main"
+    class.armed={game.is_armed}
     aria-disabled={game.next_seed is none and not game.is_paused and not game.session.is_demo}
-    on.pointerdown={
-      double_click.on_down(event)
-      if event.button != 0 or double_click.is_ignoring { return }
-      screen.hold_still()
-      game.press(event.time_stamp)
-    }
-    on.click={if event.click_count == 0 { game.press(event.time_stamp) }}
+    on.pointerdown={pointer.on_down(event)}
+    on.click={pointer.on_click(event)}
     on.keydown={if event.key is " " | "Enter" { press_by_key(event) }}
     on.keyup.space.prevent={}
   >

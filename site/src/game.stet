@@ -28,6 +28,9 @@ pub live next_seed = @session.round.next_seed()
 pub live is_over = @session.round.is_over()
 pub live can_take_over = @session.can_take_over() and not @is_paused and not @is_welcome
 
+// Whether a press would drop a seed.
+pub live is_armed = @next_seed is not none and not @is_paused and not @session.is_demo
+
 // How far the session has been brought, on the clock of frames and events.
 var stopwatch = Stopwatch()
 

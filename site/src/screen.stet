@@ -21,7 +21,7 @@ pub action focus(id: Text) {
 pub action hold_still() {
   restart if running
 
-  await Window.wait_for(["click", "pointercancel"])
+  await Window.wait_for(["pointerup", "contextmenu"])
 }
 
 pub action show_flask() {

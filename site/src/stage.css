@@ -1,14 +1,21 @@
-.stage { position: relative; display: grid; justify-items: center; }
+.stage {
+  position: relative;
+  display: grid;
+  justify-items: center;
+  -webkit-tap-highlight-color: transparent;
+}
 
 canvas {
   width: 100%;
   aspect-ratio: 1;
+  touch-action: manipulation;
   user-select: none;
-  -webkit-tap-highlight-color: transparent;
 }
 
-/* While there are seeds to drop, a touch is a press and not the start of a scroll. */
-canvas.armed { cursor: pointer; touch-action: none; }
+canvas.pressable { cursor: pointer; }
+
+/* While a press would drop a seed, a touch is a press and not the start of a scroll. */
+canvas.armed { touch-action: none; }
 
 /* The liquid begins just over 5% of the way down. On a small flask, a badge shrinks to fit between
    there and the top of the half-rem gap above the canvas. */

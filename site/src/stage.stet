@@ -1,10 +1,9 @@
 // The canvas that the game is played on.
 import browser
-import ./double_click
 import ./game
 import ./paint/scene { paint_scene }
 import ./paint/tools { fresh_pen }
-import ./screen
+import ./pointer
 
 // More pixels than this cost frames, and can't be told apart.
 const most_pixels = 1600
@@ -29,18 +28,13 @@ fn match_screen(canvas: HTMLCanvasElement) {
 }
 
 pub view Stage() {
-  <div id="flask" class="stage">
+  <div id="flask" class="stage" role="presentation" on.click={pointer.on_click(event)}>
     <canvas
-      class.armed={game.next_seed is not none and not game.is_welcome}
+      class.armed={game.is_armed}
+      class.pressable={game.next_seed is not none and not game.is_welcome}
       role="img"
       aria-label="The flask"
-      on.pointerdown={
-        double_click.on_down(event)
-        if event.button != 0 or double_click.is_ignoring or game.is_welcome { return }
-        screen.hold_still()
-        game.press(event.time_stamp)
-      }
-      on.pointerup={if event.button == 0 and game.is_welcome { game.open_suggestion() }}
+      on.pointerdown={pointer.on_down(event)}
       on.mount={await animate(element)}
     ></canvas>
     if game.is_paused {
