@@ -1,6 +1,12 @@
 // Saving again after storage has been full, whatever other tabs have saved meanwhile.
-import test_tabs { css }
-import ./helpers { open_page, press_at, starred, tiles, wait_until_solid }
+import json
+import random
+import test_tabs { BrowserTab, css }
+import ./helpers {
+  open_page, press_at, saved_slab, slab_of, starred, store_slab, tiles, wait_until_solid,
+}
+import ./rules/collection { Collection }
+import ./rules/level { Level }
 
 with test_tabs
 
@@ -26,4 +32,100 @@ test "once there's room, an offer stores the tab's unsaved slabs, and keeps the 
     expect starred(tab) == ["Head Start", "Three Corners", "The Blade"]
     tab.reload()
   }
+}
+
+data Try { level: Level, presses: List<Int>, earns_star: Bool = false }
+
+// For each flask, some of these tie and some are better.
+const tries: List<Try> = [
+  Try { level: :lesson(1), presses: [0, 0] },
+  Try { level: :lesson(1), presses: [30, 30] },
+  Try { level: :lesson(2), presses: [0, 0] },
+  Try { level: :lesson(2), presses: [30, 30] },
+  Try { level: :lesson(2), presses: [207, 297], earns_star: true },
+  Try { level: :lesson(2), presses: [207, 299], earns_star: true },
+  Try { level: :lesson(3), presses: [0, 0, 0] },
+  Try { level: :lesson(3), presses: [30, 30, 30] },
+]
+
+fn play(tab: BrowserTab, one: Try) {
+  tab.press_in(css(".tile", showing: one.level.title()), "enter")
+  press_at(tab, one.presses)
+}
+
+fn stored(tab: BrowserTab) -> Collection {
+  tab.stored(:local, "cabinet").map(text => json.decode<Collection>(text)) else Collection {}
+}
+
+test "as room comes and goes, two tabs store what they would have if each had waited for room" {
+  set_time_limit(240s)
+  var rng = random.new(each(0..4))
+  tabs = [open_page("/?flask=1"), open_page("/?flask=1")]
+  var model = Collection {}, waiting = [List<Try>(), List<Try>()]
+  for step in 0..10 {
+    // Both tabs begin with a failure, and end with room.
+    is_turn = step is 0 | 1 | 8 | 9
+    who = if is_turn { step % 2 } else { rng.below(2) }
+    is_full = if is_turn { step < 2 } else { rng.below(2) == 0 }
+    (tab, next) = (tabs[who], tries[rng.below(tries.size)])
+    tab.set_storage_full(is_full)
+    play(tab, next)
+    waiting[who].push(next)
+    if not is_full {
+      for one in replace(edit waiting[who], []) {
+        (slug, slab) = (one.level.slug(), slab_of(one.level, one.presses))
+        if slab.caught > (model.slabs.get(slug)?.caught else -1) { model.slabs[slug] = slab }
+        if one.earns_star { model.stars.add(slug) }
+      }
+
+      expect tiles(tab)[..3]
+        == ["1", "2", "3"].map(slug => model.slabs.get(slug)?.summary() else "Still liquid")
+      expect starred(tab).size == model.stars.size
+    }
+
+    expect stored(tab) == model
+  }
+}
+
+test "saving again doesn't bring back a slab or a star that another tab has discarded" {
+  set_time_limit(120s)
+  tab = open_page("/?flask=1")
+  play(tab, tries[4])
+  tab.set_storage_full(true)
+  play(tab, tries[0])
+  tab.set_storage_full(false)
+  other = open_page("/?flask=1")
+  other.click("Look at Head Start")
+  other.click("Discard")
+  play(tab, tries[6])
+  expect stored(tab).slabs.keys() == ["1", "3"] and stored(tab).stars.is_empty()
+  expect tiles(tab)[1] == "Still liquid"
+}
+
+test "a discard that couldn't be stored is stored later, unless another tab has saved since" {
+  set_time_limit(120s)
+  tab = open_page("/?flask=1")
+  play(tab, tries[0])
+  tab.set_storage_full(true)
+  tab.click("Look at First Frost")
+  tab.click("Discard")
+  tab.set_storage_full(false)
+  better = slab_of(:lesson(1), [271, 420])
+  has_saved = each(false, true)
+  if has_saved { store_slab(tab, :lesson(1), better) }
+  play(tab, tries[2])
+  expect saved_slab(tab, :lesson(2)) == slab_of(:lesson(2), [0, 0])
+  expect saved_slab(tab, :lesson(1)) == if has_saved { some(better) } else { none }
+}
+
+test "saving again still puts aside text that was damaged meanwhile" {
+  set_time_limit(120s)
+  (text, key) = each(("[]", "cabinet.unread"), (`{"slabs":{"4":"?"}}`, "cabinet.replaced"))
+  tab = open_page("/?flask=1")
+  tab.set_storage_full(true)
+  play(tab, tries[0])
+  tab.set_storage_full(false)
+  tab.store(:local, "cabinet", text)
+  play(tab, tries[2])
+  expect stored(tab).slabs.keys() == ["1", "2"] and tab.stored(:local, key) == text
 }
