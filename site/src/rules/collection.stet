@@ -240,6 +240,58 @@ pub fn Collection.restore(edit self, slug: Str, slab: Slab, had_star: Bool) {
   if had_star { @stars.add(slug) }
 }
 
+// What a tab should save, once a save has failed. Storage held `before` at that failure, and holds
+// `stored` now. This collection is what the tab shows, so what it has beyond `before` is unsaved.
+pub fn Collection.merged(self, before: Collection, stored: Collection) -> Collection {
+  // If no other tab has saved, all of this one's changes stand, even a discard or a swap.
+  claim if stored == before { identical(result, self) }
+
+  // Otherwise each unsaved slab is weighed against the stored one.
+  claim every key, slab in @slabs {
+    if stored != before and before.slabs.get(key) != slab {
+      is_the_better(result.slabs.get(key), stored.slabs.get(key), slab)
+    }
+  }
+
+  // Every other flask is left as it's stored, so nothing that another tab discarded comes back.
+  claim every key: Text {
+    if stored != before and (not @slabs.has(key) or @slabs.get(key) == before.slabs.get(key)) {
+      result.slabs.get(key) == stored.slabs.get(key)
+    }
+  }
+
+  claim every key: Text {
+    spec is_unsaved = @stars.has(key) and not before.stars.has(key)
+    stored == before or result.stars.has(key) == (stored.stars.has(key) or is_unsaved)
+  }
+
+  if stored == before { return self }
+  var all = stored
+  for slug, slab in @slabs {
+    invariant every key: Text { all.stars.has(key) == stored.stars.has(key) }
+    invariant every key: Text {
+      if @slabs.get(key) is some(own) and before.slabs.get(key) != own and not _rest.has(key) {
+        is_the_better(all.slabs.get(key), stored.slabs.get(key), own)
+      } else {
+        all.slabs.get(key) == stored.slabs.get(key)
+      }
+    }
+
+    if before.slabs.get(slug) != slab { all.offer(slug, slab) }
+  }
+
+  all.stars = all.stars.union(@stars.difference(before.stars))
+  all
+}
+
+// The stored slab wins a tie, and counts for what it really caught.
+spec fn is_the_better(kept: Slab?, stored: Slab?, unsaved: Slab) -> Bool {
+  was = stored else return kept == unsaved
+  if was.true_count() returns caught {
+    kept == (if caught >= unsaved.caught { Slab { ..was, caught } } else { unsaved })
+  }
+}
+
 pub fn Collection.best(self, level: Level) -> read Slab? { @slabs.get(level.slug()) }
 
 pub fn Collection.is_flawless(self, level: Level) -> Bool { @best(level)?.grade() == :flawless }
