@@ -129,3 +129,26 @@ test "saving again still puts aside text that was damaged meanwhile" {
   play(tab, tries[2])
   expect stored(tab).slabs.keys() == ["1", "2"] and tab.stored(:local, key) == text
 }
+
+// Chromium lets a site store this many characters, counting the keys.
+const quota = 5 * 1024 * 1024
+
+fn leave_room(tab: BrowserTab, characters: Int) {
+  tab.store(:local, "x", "x".repeat(quota - 1 - characters))
+}
+
+test "a slab is stored if there's room for it, even if there's none for the tab's unsaved ones" {
+  set_time_limit(120s)
+  tab = open_page("/?flask=2")
+  leave_room(tab, 0)
+  play(tab, tries[4])
+  expect tab.stored(:local, "cabinet") is none
+  leave_room(tab, json.encode(slab_of(:lesson(1), [0, 0])).size + 100)
+  play(tab, tries[0])
+  wait_until_solid()
+  expect stored(tab).slabs.keys() == ["1"] and starred(tab) == ["Head Start"]
+  expect tab.texts(css(".verdict small")) == ["This slab is now in your cabinet."]
+  tab.store(:local, "x", none)
+  play(tab, tries[6])
+  expect stored(tab).slabs.size == 3 and stored(tab).has_star(:lesson(2))
+}
