@@ -7,30 +7,37 @@ live saved = storage.slot("cabinet", Collection {}, from_text: Collection.from_s
 
 pub live kept = @saved.value
 
-// After a save fails, `kept` still shows the change, but only until the page is left.
-pub live is_stored = not @saved.has_failed
-
 // What storage held when the latest save failed.
 var stored_at_failure = Collection {}
+
+// After a save fails, `kept` still shows the change, but only until the page is left.
+pub fn is_stored(level: Level) -> Bool {
+  if not @saved.has_failed { return true }
+  @kept.best(level) == @stored_at_failure.best(level)
+    and @kept.has_star(level) == @stored_at_failure.has_star(level)
+}
 
 fn read_stored() -> Collection {
   text = Storage.get(:local, "cabinet") else return Collection {}
   Collection.from_saved(text) else Collection {}
 }
 
+fn change<R: Owned>(make_change: pure fn(edit Collection) -> R) -> R {
+  answer = if @saved.has_failed { retry(make_change) } else { @saved.change(make_change) }
+  if @saved.has_failed { @stored_at_failure = read_stored() }
+  answer
+}
+
 // After a failed save, the slot stops hearing other tabs, and its `change` won't save over what
 // they have stored. So until a save works, that's taken in here.
-fn change<R: Owned>(make_change: pure fn(edit Collection) -> R) -> R {
-  answer = if @saved.has_failed {
-    var all = @saved.value.merged(@stored_at_failure, read_stored())
-    made = make_change(edit all)
-    @saved.set(all)
-    made
-  } else {
-    @saved.change(make_change)
-  }
+fn retry<R: Owned>(make_change: pure fn(edit Collection) -> R) -> R {
+  var stored = read_stored(), all = @saved.value.merged(@stored_at_failure, stored)
+  answer = make_change(edit all)
 
-  if @saved.has_failed { @stored_at_failure = read_stored() }
+  // There may be room for this change, and none for the earlier ones.
+  _ = make_change(edit stored)
+  @saved.set(stored)
+  @saved.set(all)
   answer
 }
 

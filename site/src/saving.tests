@@ -143,7 +143,9 @@ test "a slab is stored if there's room for it, even if there's none for the tab'
   leave_room(tab, 0)
   play(tab, tries[4])
   expect tab.stored(:local, "cabinet") is none
-  leave_room(tab, json.encode(slab_of(:lesson(1), [0, 0])).size + 100)
+
+  // The second lesson's slab is the larger, so this isn't enough for both.
+  leave_room(tab, 2 * json.encode(slab_of(:lesson(1), [0, 0])).size)
   play(tab, tries[0])
   wait_until_solid()
   expect stored(tab).slabs.keys() == ["1"] and starred(tab) == ["Head Start"]

@@ -83,7 +83,7 @@ pub view Verdict() {
         </button>
       </div>
     }
-    if (@is_kept or @is_tied) and not cabinet.is_stored {
+    if (@is_kept or @is_tied) and not cabinet.is_stored(game.session.level) {
       <small class="unstored">
         "This browser couldn't store the slab. Save its picture to keep it."
       </small>
