@@ -130,7 +130,9 @@ test "each way to open a flask shows it, and its button if that fits" {
   }
 }
 
-test "on a short phone, the first screen opens with its demonstration in view" {
+test "on a short phone, the first screen opens with its demonstration and Play in view" {
   tab = open_page("/", width: 375, height: 553)
-  expect tab.bounding_box(the_flask()).y >= 0.0 and tab.is_focused("Play")
+  play = tab.bounding_box("Play")
+  expect tab.bounding_box(the_flask()).y >= 0.0 and play.y + play.height <= 553.0
+  expect tab.is_focused("Play")
 }

@@ -14,3 +14,9 @@ small { color: var(--soft); text-align: center; }
   h2 { font-size: 1.8rem; }
   p { font-size: 0.95rem; }
 }
+
+/* This lets Play fit under the flask on a short phone. */
+@media (max-height: 36rem) and (max-width: 34rem) {
+  .welcome { gap: 0.4rem; }
+  button { margin-top: 0; }
+}
