@@ -55,6 +55,20 @@ test "a double click on the first screen's flask opens the first lesson, and dro
   expect tab.is_visible("First Frost") and seed_states(tab) == ["Ruby, next", "Sapphire, waiting"]
 }
 
+test "of four quick clicks on the first screen's flask, the one after half a second drops a seed" {
+  set_time_limit(120s)
+  tab = open_page("/", width: 1366, height: 768)
+  spot = middle_of(tab, the_flask())
+  for _ in 0..3 {
+    click_at(tab, spot)
+    expect tab.is_visible("First Frost") and seed_states(tab) == ["Ruby, next", "Sapphire, waiting"]
+    wait(200ms)
+  }
+
+  click_at(tab, spot)
+  expect seed_states(tab) == ["Ruby, dropped", "Sapphire, next"]
+}
+
 fn press_spot(tab: BrowserTab, spot: Point, is_finger: Bool) {
   if is_finger { tap_at(tab, spot) } else { click_at(tab, spot) }
 }

@@ -1,7 +1,7 @@
 // How real time and input become ticks. Each test reads the slab that the page saved, which gives
 // the tick and the cell of every seed exactly.
-import test_tabs { wait }
-import ./helpers { open_page, press_at, saved_slab, slab_of, the_flask, wait_until_solid }
+import test_tabs { css, wait }
+import ./helpers { open_page, press_at, saved_slab, score, slab_of, the_flask, wait_until_solid }
 import ./rules/level { Level }
 
 with test_tabs
@@ -47,6 +47,40 @@ test "in slow motion, a tick takes twice as long" {
   press_at(tab, [2 * 208, 2 * 299 + 1])
   wait_until_solid()
   expect saved_slab(tab, :lesson(2)) == slab_of(:lesson(2), [208, 299])
+}
+
+test "Slow ends with the last seed, and is still on in the next flask, where Hints isn't" {
+  set_time_limit(120s)
+  tab = open_page("/?flask=2")
+  tab.click("Slow")
+  tab.click("Hints")
+  press_at(tab, [2 * 207, 2 * 297])
+  wait(7s)
+  expect tab.count(css(".verdict")) == 0
+  wait(1s)
+  expect tab.count(css(".verdict")) == 1 and score(tab) == "10 of 10 caught"
+  tab.click("Next flask")
+  expect tab.address() == "/?flask=3" and tab.texts(css(`[aria-pressed="true"]`)) == ["Slow"]
+}
+
+test "nothing pauses a flask that has set, and Space leaves its verdict alone" {
+  set_time_limit(120s)
+  tab = open_page("/?flask=2")
+  press_at(tab, [207, 297])
+  wait_until_solid()
+  always(
+    () => not tab.is_visible("Paused"),
+    () => {
+      tab.press("p")
+      tab.click("How to play")
+      tab.click("Close")
+      tab.hide()
+      tab.show()
+    },
+  )
+
+  tab.press("space")
+  expect tab.texts(css(".verdict h3")) == ["Flawless"]
 }
 
 test "a pause neither loses time nor gains any" {

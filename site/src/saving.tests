@@ -118,6 +118,34 @@ test "a discard that couldn't be stored is stored later, unless another tab has 
   expect saved_slab(tab, :lesson(1)) == if has_saved { some(better) } else { none }
 }
 
+test "a swap that couldn't be stored is stored later, unless another tab has saved since" {
+  set_time_limit(120s)
+  (first, second) = ([271, 420], [271, 480])
+  tab = open_page("/?flask=1")
+  press_at(tab, first)
+  tab.press("r")
+  press_at(tab, second)
+  wait_until_solid()
+  tab.set_storage_full(true)
+  tab.click("Keep this one instead")
+  expect tab.texts(css(".verdict small"))
+    == ["This browser couldn't store the slab. Save its picture to keep it."]
+  tab.set_storage_full(false)
+  has_saved = each(false, true)
+  if has_saved {
+    other = open_page("/?flask=3")
+    press_at(other, [290, 371, 450])
+    other.close()
+  }
+
+  tab.press("n")
+  press_at(tab, [207, 297])
+  tab.reload()
+  expect saved_slab(tab, :lesson(1)) == slab_of(:lesson(1), if has_saved { first } else { second })
+  third = if has_saved { "Flawless · 9 of 9 flecks" } else { "Still liquid" }
+  expect tiles(tab)[..3] == ["Flawless · 6 of 6 flecks", "Flawless · 10 of 10 flecks", third]
+}
+
 test "saving again still puts aside text that was damaged meanwhile" {
   set_time_limit(120s)
   (text, key) = each(("[]", "cabinet.unread"), (`{"slabs":{"4":"?"}}`, "cabinet.replaced"))

@@ -1,5 +1,7 @@
-import test_tabs { css, open_blank_tab, role, wait }
+import math { tau }
+import test_tabs { BrowserTab, css, open_blank_tab, role, wait }
 import ./helpers { color_at, mineral_of, open_page, open_with_slabs, seed_states, the_flask }
+import ./rules/level { Level, all_lessons }
 import ./rules/point { Point }
 
 with test_tabs
@@ -31,6 +33,36 @@ test "the demonstration on the first screen adds nothing to the cabinet" {
   tab = open_page("/")
   wait(22s)
   expect tab.count(css(".tile canvas")) == 0 and tab.is_visible("Play")
+}
+
+// How many of twelve spots around the flask's edge are painted as crystal.
+fn solid_spots(tab: BrowserTab) -> Int {
+  spots = List.filled_by(12, hour => Point.polar(58.0, tau * F64(hour) / 12.0))
+  spots.count(spot => mineral_of(color_at(tab, the_flask(), spot)) is not none)
+}
+
+test "left alone, the first screen's flask sets, and then its demonstration starts over" {
+  set_time_limit(120s)
+  tab = open_page("/")
+  wait(9s)
+  expect solid_spots(tab) == 12
+  wait(1s)
+  expect solid_spots(tab) == 0
+
+  // By now the first seed has fallen again, and has had a second or so to grow.
+  wait(4500ms)
+  puzzle = Level.wild(3).puzzle()
+  spot = puzzle.setup.route.point_at(puzzle.solution[0]) + Point { y: 1.5 }
+  expect mineral_of(color_at(tab, the_flask(), spot)) == puzzle.setup.seeds[0].mineral
+  expect tab.stored(:local, "cabinet") is none and tab.count(css(".tile canvas")) == 0
+}
+
+test "someone with twelve Flawless lessons is offered a wild flask" {
+  set_time_limit(120s)
+  tab = open_with_slabs("/", all_lessons())
+  expect tab.texts(css("#play")) == ["Play a wild flask"]
+  tab.press("space")
+  expect tab.address().starts_with("/?flask=wild-") and seed_states(tab)[0].ends_with("next")
 }
 
 test "someone who comes back is offered their next lesson" {
