@@ -1,8 +1,8 @@
 // A double click or tap whose first half opens a flask or starts a try.
 import test_tabs { BrowserTab, css, wait }
 import ./helpers {
-  click_at, middle_of, open_page, press_at, scroll_to, scrolled, seed_states, tap_at, the_flask,
-  wait_until_solid,
+  click_at, laptop, middle_of, open_page, press_at, scroll_to, scrolled, seed_states, short_phone,
+  small_laptop, tap_at, the_flask, wait_until_solid,
 }
 import ./rules/point { Point }
 
@@ -18,7 +18,7 @@ fn double_click_then_space(tab: BrowserTab, target: Str) {
 
 test "after a double click on Play, Space drops the ruby" {
   set_time_limit(120s)
-  tab = open_page("/", width: 1366, height: 768)
+  tab = open_page("/", on: laptop)
   double_click_then_space(tab, "Play")
   expect seed_states(tab) == ["Ruby, dropped", "Sapphire, next"] and switched_on(tab) == ["Hints"]
 }
@@ -30,7 +30,7 @@ test "after a double click on Try again or Next flask, Space drops the first see
     ("Next flask", "Sapphire, dropped; Citrine, next; Ruby, waiting"),
   )
 
-  tab = open_page("/?flask=2", width: 1366, height: 768)
+  tab = open_page("/?flask=2", on: laptop)
   press_at(tab, [207, 297])
   wait_until_solid()
   double_click_then_space(tab, target)
@@ -39,7 +39,7 @@ test "after a double click on Try again or Next flask, Space drops the first see
 
 test "a double click on a tile drops nothing, and one on the flask then drops two seeds" {
   set_time_limit(120s)
-  tab = open_page("/?flask=2", width: 1366, height: 768)
+  tab = open_page("/?flask=2", on: laptop)
   tab.click("Cabinet")
   tab.double_click(css(".tile", showing: "The Blade"))
   expect tab.address() == "/?flask=4" and seed_states(tab)[0] == "Ruby, next"
@@ -50,14 +50,14 @@ test "a double click on a tile drops nothing, and one on the flask then drops tw
 
 test "a double click on the first screen's flask opens the first lesson, and drops nothing" {
   set_time_limit(120s)
-  tab = open_page("/", width: 1366, height: 768)
+  tab = open_page("/", on: laptop)
   tab.double_click(the_flask())
   expect tab.is_visible("First Frost") and seed_states(tab) == ["Ruby, next", "Sapphire, waiting"]
 }
 
 test "of four quick clicks on the first screen's flask, the one after half a second drops a seed" {
   set_time_limit(120s)
-  tab = open_page("/", width: 1366, height: 768)
+  tab = open_page("/", on: laptop)
   spot = middle_of(tab, the_flask())
   for _ in 0..3 {
     click_at(tab, spot)
@@ -87,8 +87,8 @@ fn expect_second_half_does_nothing(tab: BrowserTab, target: Str, is_finger: Bool
 
 test "whatever starts a try, by mouse or by finger, the second half does nothing and Space drops" {
   set_time_limit(180s)
-  (is_finger, width, height) = each((false, 1000, 560), (true, 375, 629))
-  tab = open_page("/", width: width, height: height)
+  (is_finger, screen) = each((false, small_laptop), (true, short_phone))
+  tab = open_page("/", on: screen)
   for (before, target) in [
     ("", "Play"),
     ("", "Start over"),
@@ -121,7 +121,7 @@ test "whatever starts a try, by mouse or by finger, the second half does nothing
 test "nor does it after Show me, taking over, or a Take back that scrolls the flask under it" {
   set_time_limit(120s)
   is_finger = each(false, true)
-  tab = open_page("/?flask=5", width: 375, height: 629)
+  tab = open_page("/?flask=5", on: short_phone)
   expect_second_half_does_nothing(tab, "Show me", is_finger)
   wait(4s)
   expect_second_half_does_nothing(tab, each("Take over", the_flask()), is_finger)
@@ -153,7 +153,7 @@ test "a press that's later or further off counts, and so does one after a key ha
 test "each quick press on Take back returns a seed, even if the first scrolls the page a little" {
   set_time_limit(120s)
   is_finger = each(false, true)
-  tab = open_page("/?flask=5", width: 375, height: 629)
+  tab = open_page("/?flask=5", on: short_phone)
   press_at(tab, [30, 90, 150])
   scroll_to(tab, scrolled(tab) + tab.bounding_box(the_flask()).y.ceil() + 4.0)
   spot = middle_of(tab, "Take back")

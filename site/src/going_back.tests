@@ -1,8 +1,8 @@
 // Going back to a seed. The slab that's saved afterward shows that the game went to the right tick.
 import test_tabs { BrowserTab, css, wait }
 import ./helpers {
-  carry_on, mark_at, open_page, press_at, saved_slab, score, seed_states, shows_whole_flask,
-  slab_of, starred, the_flask, tiles, wait_until_solid,
+  carry_on, mark_at, open_page, press_at, saved_slab, score, scroll_to, scroll_to_bottom,
+  seed_states, shows_whole_flask, slab_of, small_laptop, starred, tiles, wait_until_solid,
 }
 
 with test_tabs
@@ -92,22 +92,23 @@ test "there's no going back before the first press, or on the first screen" {
   expect seed_states(tab)[0] == "Citrine, dropped" and tab.is_enabled("Take back")
 }
 
+type Stage = playing | paused | set
+
 test "going back brings the flask into view, from play, a pause or the verdict" {
   set_time_limit(120s)
   tab = open_page("/?flask=2")
   press_at(tab, [30, 90])
-  match each(0..3) {
-    0 => {}
-    1 => tab.click("Cabinet")
-    else => wait_until_solid()
+  match each(Stage.all) {
+    :playing => {}
+    :paused => tab.click("Cabinet")
+    :set => wait_until_solid()
   }
 
   is_by_key = each(true, false)
-  tab.scroll_by(css("html"), 0.0, -2000.0)
-  tab.scroll_by(css("html"), 0.0, if is_by_key { 2000.0 } else { 200.0 })
-  expect not shows_whole_flask(tab)
+  if is_by_key { scroll_to_bottom(tab) } else { scroll_to(tab, 200.0) }
+  expect not shows_whole_flask(tab, small_laptop)
   if is_by_key { tab.press("z") } else { tab.click("Take back") }
-  expect tab.is_visible("Paused") and shows_whole_flask(tab)
+  expect tab.is_visible("Paused") and shows_whole_flask(tab, small_laptop)
   tab.press("space")
   expect not tab.is_visible("Paused") and seed_states(tab) == ["Citrine, dropped", "Ruby, next"]
 }

@@ -11,10 +11,20 @@ import ./rules/seed { Mineral }
 
 pub fn the_flask() -> Text { role(:img, "The flask") }
 
+// The window's width and height. The phones' are about what's left under the browser's bars.
+pub type Screen = (Int, Int)
+
+pub const laptop: Screen = (1366, 768)
+pub const small_laptop: Screen = (1000, 560)
+pub const phone: Screen = (390, 800)
+pub const short_phone: Screen = (375, 629)
+pub const shortest_phone: Screen = (375, 553)
+pub const sideways_phone: Screen = (844, 340)
+
 // A small window and few frames keep the tests quick, since every frame is really painted.
-pub fn open_page(address: Str, width: Int = 1000, height: Int = 560) -> BrowserTab {
+pub fn open_page(address: Str, on: Screen = small_laptop) -> BrowserTab {
   tab = open_blank_tab()
-  tab.resize(width, height)
+  tab.resize(on.0, on.1)
   tab.set_frame_rate(4)
   tab.visit(address)
   tab
@@ -26,6 +36,8 @@ pub fn scrolled(tab: BrowserTab) -> F64 { -tab.bounding_box(css(".page")).y }
 pub fn scroll_to(tab: BrowserTab, offset: F64) {
   tab.scroll_by(css("html"), 0.0, offset - scrolled(tab))
 }
+
+pub fn scroll_to_bottom(tab: BrowserTab) { scroll_to(tab, tab.bounding_box(css(".page")).height) }
 
 // The spot on the screen where a target's middle is now.
 pub fn middle_of(tab: BrowserTab, target: Str) -> Point {
@@ -45,9 +57,14 @@ pub fn tap_at(tab: BrowserTab, spot: Point) {
   tab.finger_up()
 }
 
-pub fn shows_whole_flask(tab: BrowserTab) -> Bool {
-  flask = tab.bounding_box(the_flask())
-  flask.y >= 0.0 and flask.y + flask.height <= 560.0
+// A tab can't be asked for its size, so these have to be told which screen it's on.
+pub fn shows_whole(tab: BrowserTab, target: Str, screen: Screen) -> Bool {
+  box = tab.bounding_box(target)
+  box.y >= 0.0 and box.y + box.height <= F64(screen.1)
+}
+
+pub fn shows_whole_flask(tab: BrowserTab, screen: Screen) -> Bool {
+  shows_whole(tab, the_flask(), screen)
 }
 
 // The slab that a player gets by pressing at these ticks, and waiting until it's solid.

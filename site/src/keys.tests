@@ -1,5 +1,8 @@
 import test_tabs { BrowserTab, css, role, wait }
-import ./helpers { open_page, open_with_slabs, seed_states, shows_whole_flask, the_flask }
+import ./helpers {
+  open_page, open_with_slabs, scroll_to_bottom, seed_states, shows_whole_flask, small_laptop,
+  the_flask,
+}
 
 with test_tabs
 
@@ -120,10 +123,10 @@ test "after a click or a tap on Cabinet, Space or P carries on with the flask in
   tab.press("space")
   wait(1s)
   if each(false, true) { tab.tap("Cabinet") } else { tab.click("Cabinet") }
-  expect tab.is_visible("Paused") and not shows_whole_flask(tab)
+  expect tab.is_visible("Paused") and not shows_whole_flask(tab, small_laptop)
   expect tab.bounding_box(css("#cabinet")).y.is_near(0.0, 1.0)
   tab.press(each("space", "p"))
-  expect not tab.is_visible("Paused") and shows_whole_flask(tab)
+  expect not tab.is_visible("Paused") and shows_whole_flask(tab, small_laptop)
   expect seed_states(tab) == ["Citrine, dropped", "Ruby, next"]
   tab.press("space")
   expect seed_states(tab) == ["Citrine, dropped", "Ruby, dropped"]
@@ -134,7 +137,9 @@ test "someone who reaches Cabinet by Tab presses it with Space, and keeps their 
   tab.press_in("Wild", "tab")
   for _ in 0..2 {
     tab.press("space")
-    expect tab.is_visible("Paused") and tab.is_focused("Cabinet") and not shows_whole_flask(tab)
+    expect tab.is_visible("Paused")
+      and tab.is_focused("Cabinet")
+      and not shows_whole_flask(tab, small_laptop)
     tab.press("p")
   }
 
@@ -160,10 +165,10 @@ test "whichever clicks paused the game, a key carries on with the flask in view,
   for clicks in ways_to_pause {
     for target in clicks { tab.click(target) }
     expect tab.is_visible("Paused")
-    tab.scroll_by(css("html"), 0.0, 2000.0)
-    expect not shows_whole_flask(tab)
+    scroll_to_bottom(tab)
+    expect not shows_whole_flask(tab, small_laptop)
     tab.press(key)
-    expect not tab.is_visible("Paused") and shows_whole_flask(tab)
+    expect not tab.is_visible("Paused") and shows_whole_flask(tab, small_laptop)
     tab.press("space")
     expect seed_states(tab) == ["Citrine, dropped", "Ruby, next"]
     tab.press("r")
@@ -184,5 +189,5 @@ test "closing a slab leaves the player in the cabinet, and R then brings the fla
   expect tab.is_focused(if is_by_key { "Look at First Frost" } else { "Carry on" })
   expect tab.bounding_box(css("#cabinet")).y.is_near(0.0, 1.0)
   tab.press("r")
-  expect not tab.is_visible("Paused") and shows_whole_flask(tab)
+  expect not tab.is_visible("Paused") and shows_whole_flask(tab, small_laptop)
 }

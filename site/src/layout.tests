@@ -1,5 +1,8 @@
 import test_tabs { BrowserTab, css, wait }
-import ./helpers { open_page, seed_states, the_flask, watch_until }
+import ./helpers {
+  open_page, phone, scroll_to, scroll_to_bottom, seed_states, shows_whole, shows_whole_flask,
+  the_flask, watch_until,
+}
 import ./paint/tools { half_width }
 import ./rules/lattice
 
@@ -8,12 +11,12 @@ with test_tabs
 test "the flask and its button fit on the screen together, on a phone either way up or a laptop" {
   set_time_limit(120s)
   tab = open_page("/?flask=12")
-  for (width, height) in [(320, 640), (390, 750), (844, 390), (820, 1100), (1280, 640)] {
-    tab.resize(width, height)
+  for screen in [(320, 640), (390, 750), (844, 390), (820, 1100), (1280, 640)] {
+    tab.resize(screen.0, screen.1)
     expect not tab.overflows_horizontally(css("html"))
     (flask, button) = (tab.bounding_box(the_flask()), tab.bounding_box("Drop the ruby"))
     expect not flask.overlaps(button) and flask.width.is_near(flask.height, 1.0)
-    expect max(flask.y + flask.height, button.y + button.height) <= F64(height)
+    expect shows_whole_flask(tab, screen) and shows_whole(tab, "Drop the ruby", screen)
   }
 }
 
@@ -21,11 +24,10 @@ test "on a phone, Take back is in reach, and in the same place in play and on th
   set_time_limit(120s)
 
   // This lesson's advice takes two lines.
-  tab = open_page("/?flask=7")
-  tab.resize(390, 800)
+  tab = open_page("/?flask=7", on: phone)
   tab.tap(the_flask())
   in_play = tab.bounding_box("Take back")
-  expect in_play.y + in_play.height <= 800.0
+  expect shows_whole(tab, "Take back", phone)
     and not in_play.overlaps(tab.bounding_box(css("#drop")))
   wait(30s)
   expect tab.bounding_box("Take back") == in_play and tab.bounding_box(css(".masthead")).y == 0.0
@@ -46,14 +48,14 @@ fn expect_in_the_clear(tab: BrowserTab, words: Str) {
 test "the badges cover no liquid and no words, on a phone either way up or a laptop" {
   set_time_limit(120s)
   tab = open_page("/?flask=12")
-  for (width, height) in [(320, 640), (390, 800), (844, 390), (820, 1100), (1280, 640)] {
-    tab.resize(width, height)
+  for screen in [(320, 640), phone, (844, 390), (820, 1100), (1280, 640)] {
+    tab.resize(screen.0, screen.1)
     watch_until(tab, 210)
-    tab.scroll_by(css("html"), 0.0, -2000.0)
+    scroll_to(tab, 0.0)
     expect_in_the_clear(tab, "One way to do it")
 
     // Taking over scrolls no further than the flask's top.
-    tab.scroll_by(css("html"), 0.0, 2000.0)
+    scroll_to_bottom(tab)
     tab.press("space")
     expect_in_the_clear(tab, "Paused")
   }

@@ -1,16 +1,17 @@
 // When the page may move, and what it then has to show.
 import test_tabs { BoundingBox, BrowserTab, becomes_true, css }
 import ./helpers {
-  carry_on, middle_of, open_page, press_at, saved_slab, score, scroll_to, scrolled, seed_states,
-  slab_of, tap_at, the_flask, wait_until_solid, watch_until,
+  Screen, carry_on, laptop, middle_of, open_page, press_at, saved_slab, score, scroll_to, scrolled,
+  seed_states, short_phone, shortest_phone, sideways_phone, slab_of, small_laptop, tap_at,
+  the_flask, wait_until_solid, watch_until,
 }
 
 with test_tabs
 
 test "on a short phone, Take back stays under the finger as the flask sets, and once it's tapped" {
   set_time_limit(120s)
-  (width, height) = each((375, 629), (360, 640), (375, 553), (844, 340))
-  tab = open_page("/?flask=5", width: width, height: height)
+  screen = each(short_phone, (360, 640), shortest_phone, sideways_phone)
+  tab = open_page("/?flask=5", on: screen)
   press_at(tab, [218, 320, 500])
   spot = middle_of(tab, "Take back")
   wait_until_solid()
@@ -25,7 +26,7 @@ test "on a short phone, Take back stays under the finger as the flask sets, and 
 
 test "the verdict doesn't pull the page back from the cabinet" {
   set_time_limit(120s)
-  tab = open_page("/?flask=2", width: 1366, height: 768)
+  tab = open_page("/?flask=2", on: laptop)
   press_at(tab, [207, 297])
   scroll_to(tab, 700.0)
   tiles = tab.bounding_boxes(css(".tile"))
@@ -35,7 +36,7 @@ test "the verdict doesn't pull the page back from the cabinet" {
   expect tab.texts(css(".verdict h3")) == ["Flawless"]
 }
 
-const screens: List<(Int, Int)> = [(320, 568), (375, 553), (844, 340), (1000, 560), (1366, 768)]
+const screens: List<Screen> = [(320, 568), shortest_phone, sideways_phone, small_laptop, laptop]
 
 // Where the things that a player looks at or aims for are on the screen.
 fn landmarks(tab: BrowserTab) -> List<BoundingBox> {
@@ -52,8 +53,8 @@ fn expect_still_until_verdict(tab: BrowserTab) {
 
 test "nothing moves as the longest verdict comes, on any screen and wherever the page has got to" {
   set_time_limit(180s)
-  (width, height) = each(screens)
-  tab = open_page("/?flask=2", width: width, height: height)
+  screen = each(screens)
+  tab = open_page("/?flask=2", on: screen)
 
   // The verdict is to have a tie, two kinds of help and a failure to save.
   tab.set_storage_full(true)
@@ -70,8 +71,8 @@ test "nothing moves as the longest verdict comes, on any screen and wherever the
 
 test "nothing moves as a demonstration sets, or a flask with a long row of seeds left" {
   set_time_limit(180s)
-  (width, height) = each((375, 553), (844, 340))
-  tab = open_page("/?flask=12", width: width, height: height)
+  screen = each(shortest_phone, sideways_phone)
+  tab = open_page("/?flask=12", on: screen)
   if each(true, false) { watch_until(tab, 700) } else { tab.press("space") }
   scroll_to(tab, 30.0)
   expect_still_until_verdict(tab)
@@ -79,13 +80,13 @@ test "nothing moves as a demonstration sets, or a flask with a long row of seeds
 
 test "going back moves nothing while the whole flask is in view, from the verdict or from play" {
   set_time_limit(180s)
-  (width, height) = each(screens + [(375, 450)])
-  tab = open_page("/?flask=5", width: width, height: height)
+  screen = each(screens + [(375, 450)])
+  tab = open_page("/?flask=5", on: screen)
   scroll_to(tab, 0.0)
   flask = tab.bounding_box(the_flask())
 
   // The flask is first as low on the screen as it can be, and then as high.
-  for offset in [max(0.0, (flask.y + flask.height).ceil() - F64(height)), flask.y.floor()] {
+  for offset in [max(0.0, (flask.y + flask.height).ceil() - F64(screen.1)), flask.y.floor()] {
     tab.press("r")
     press_at(tab, [30, 90, 150])
     expect becomes_true(40s, () => tab.count(css(".verdict")) == 1)

@@ -1,5 +1,7 @@
 import test_tabs { css, wait }
-import ./helpers { carry_on, open_page, press_at, score, the_flask, wait_until_solid, watch_until }
+import ./helpers {
+  carry_on, open_page, phone, press_at, score, the_flask, wait_until_solid, watch_until,
+}
 
 // Each kind of chime is told by how many seconds it rings for.
 const seed = 0.7
@@ -103,8 +105,7 @@ test "nothing chimes on going back past a wasted seed, to flecks that are still 
 
 test "taking over is silent, and a fleck that's caught again chimes again" {
   set_time_limit(120s)
-  tab = open_page("/?flask=12")
-  tab.resize(390, 800)
+  tab = open_page("/?flask=12", on: phone)
   watch_until(tab, 500)
   expect score(tab) == "4 of 21 caught"
   Speaker.heard = []

@@ -1,8 +1,8 @@
 // What's in view as a try or a demonstration starts.
 import test_tabs { BrowserTab, css, wait }
 import ./helpers {
-  middle_of, open_page, press_at, scroll_to, scrolled, seed_states, tap_at, the_flask,
-  wait_until_solid,
+  Screen, middle_of, open_page, press_at, scroll_to, scrolled, seed_states, shortest_phone,
+  shows_whole, shows_whole_flask, sideways_phone, tap_at, the_flask, wait_until_solid,
 }
 
 with test_tabs
@@ -13,36 +13,35 @@ fn game_span(tab: BrowserTab) -> (F64, F64) {
   (min(flask.y, button.y), max(flask.y + flask.height, button.y + button.height))
 }
 
-fn shows_game(tab: BrowserTab, height: Int) -> Bool {
-  (top, bottom) = game_span(tab)
-  top >= 0.0 and bottom <= F64(height)
+fn shows_game(tab: BrowserTab, screen: Screen) -> Bool {
+  shows_whole_flask(tab, screen) and shows_whole(tab, css("#drop"), screen)
 }
 
-fn scroll_to_last_line(tab: BrowserTab, height: Int) {
+fn scroll_to_last_line(tab: BrowserTab, screen: Screen) {
   verdict = tab.bounding_box(css(".verdict"))
-  scroll_to(tab, scrolled(tab) + (verdict.y + verdict.height).ceil() - F64(height))
+  scroll_to(tab, scrolled(tab) + (verdict.y + verdict.height).ceil() - F64(screen.1))
 }
 
 test "on a short phone, Try again shows the flask and its button, even after a tie" {
   set_time_limit(120s)
-  tab = open_page("/?flask=5", width: 375, height: 553)
+  tab = open_page("/?flask=5", on: shortest_phone)
   for first in [218, 219] {
     press_at(tab, [first, 320, 500])
     wait_until_solid()
-    scroll_to_last_line(tab, 553)
+    scroll_to_last_line(tab, shortest_phone)
     tab.tap("Try again")
-    expect shows_game(tab, 553)
+    expect shows_game(tab, shortest_phone)
   }
 }
 
 test "after Try again on a short phone, three quick taps on one spot take three seeds back" {
   set_time_limit(120s)
-  tab = open_page("/?flask=7", width: 375, height: 553)
+  tab = open_page("/?flask=7", on: shortest_phone)
   press_at(tab, [224, 318, 441, 502])
   wait_until_solid()
-  scroll_to_last_line(tab, 553)
+  scroll_to_last_line(tab, shortest_phone)
   tab.tap("Try again")
-  expect shows_game(tab, 553)
+  expect shows_game(tab, shortest_phone)
   press_at(tab, [224, 318, 441])
   spot = middle_of(tab, "Take back")
   for _ in 0..3 { tap_at(tab, spot) }
@@ -50,13 +49,13 @@ test "after Try again on a short phone, three quick taps on one spot take three 
 }
 
 // The first two have room for the flask and its button, and the others only for the flask.
-const screens: List<(Int, Int)> = [(375, 553), (844, 340), (375, 380), (480, 280)]
+const screens: List<Screen> = [shortest_phone, sideways_phone, (375, 380), (480, 280)]
 
-fn expect_fresh_and_in_view(tab: BrowserTab, height: Int) {
+fn expect_fresh_and_in_view(tab: BrowserTab, screen: Screen) {
   expect seed_states(tab)[0].ends_with("next") and tab.count(css(".page :focus, .page:focus")) == 1
-  (flask, (top, bottom)) = (tab.bounding_box(the_flask()), game_span(tab))
-  expect flask.y >= 0.0 and flask.y + flask.height <= F64(height)
-  expect shows_game(tab, height) or bottom - top > F64(height)
+  (top, bottom) = game_span(tab)
+  expect shows_whole_flask(tab, screen)
+  expect shows_game(tab, screen) or bottom - top > F64(screen.1)
 }
 
 // The ways to start that a control or a key gives, and that stay in the same flask.
@@ -79,19 +78,19 @@ fn start_again(tab: BrowserTab, way: Again, offset: F64) {
 
 test "each way to start again shows the flask, and its button if that fits, from above or below" {
   set_time_limit(180s)
-  (width, height) = each(screens)
-  tab = open_page("/?flask=2", width: width, height: height)
+  screen = each(screens)
+  tab = open_page("/?flask=2", on: screen)
   for way in Again.all {
     for offset in [0.0, 260.0] {
       start_again(tab, way, offset)
-      expect_fresh_and_in_view(tab, height)
+      expect_fresh_and_in_view(tab, screen)
     }
   }
 }
 
 test "starting again doesn't scroll while the flask and its button are in view" {
   set_time_limit(180s)
-  tab = open_page("/?flask=2", width: 375, height: 553)
+  tab = open_page("/?flask=2", on: shortest_phone)
   scroll_to(tab, 0.0)
   (top, _) = game_span(tab)
 
@@ -108,8 +107,8 @@ type Opening = link | play | next | tile | daily | back | forward | reload
 
 test "each way to open a flask shows it, and its button if that fits" {
   set_time_limit(180s)
-  (width, height) = each(screens)
-  tab = open_page("/?flask=2", width: width, height: height)
+  screen = each(screens)
+  tab = open_page("/?flask=2", on: screen)
   for way in Opening.all {
     if way == :play { tab.visit("/") }
     wait(1s)
@@ -126,13 +125,12 @@ test "each way to open a flask shows it, and its button if that fits" {
     }
 
     wait(250ms)
-    expect_fresh_and_in_view(tab, height)
+    expect_fresh_and_in_view(tab, screen)
   }
 }
 
 test "on a short phone, the first screen opens with its demonstration and Play in view" {
-  tab = open_page("/", width: 375, height: 553)
-  play = tab.bounding_box("Play")
-  expect tab.bounding_box(the_flask()).y >= 0.0 and play.y + play.height <= 553.0
+  tab = open_page("/", on: shortest_phone)
+  expect shows_whole_flask(tab, shortest_phone) and shows_whole(tab, "Play", shortest_phone)
   expect tab.is_focused("Play")
 }

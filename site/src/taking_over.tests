@@ -2,9 +2,11 @@
 // tick.
 import test_tabs { BrowserTab, css, wait }
 import ./helpers {
-  carry_on, mark_at, open_page, press_at, saved_slab, score, seed_states, shows_whole_flask,
-  slab_of, starred, the_flask, wait_ticks, wait_until_solid, watch_until,
+  carry_on, click_at, mark_at, middle_of, open_page, phone, press_at, saved_slab, score, scroll_to,
+  scroll_to_bottom, scrolled, seed_states, shows_whole_flask, slab_of, small_laptop, starred,
+  the_flask, wait_ticks, wait_until_solid, watch_until,
 }
+import ./rules/point { Point }
 
 with test_tabs
 
@@ -26,8 +28,7 @@ test "Space takes over at the last seed that fell, and the try ends as a straigh
 
 test "a tap on the flask takes over, and no seed then falls by itself" {
   set_time_limit(120s)
-  tab = open_page("/?flask=12")
-  tab.resize(390, 800)
+  tab = open_page("/?flask=12", on: phone)
   tab.tap("Show me")
   wait_ticks(500)
   expect score(tab) == "4 of 21 caught"
@@ -122,24 +123,22 @@ test "the row goes back to a demonstration's first seed, which begins a fresh tr
   expect starred(tab) == ["Kite Weather"]
 }
 
+type Way = space | button | flask
+
 test "each way of taking over brings the flask into view, and Space then carries on" {
   set_time_limit(120s)
   tab = open_page("/?flask=2")
   watch_until(tab, 250)
-  way = each(0..3)
-  tab.scroll_by(css("html"), 0.0, if way == 0 { 2000.0 } else { 200.0 })
-  expect not shows_whole_flask(tab)
+  way = each(Way.all)
+  if way == :space { scroll_to_bottom(tab) } else { scroll_to(tab, 200.0) }
+  expect not shows_whole_flask(tab, small_laptop)
   match way {
-    0 => tab.press("space")
-    1 => tab.click("Take over")
-    else => {
-      tab.point_at(the_flask(), 240.0, 400.0)
-      tab.pointer_down()
-      tab.pointer_up()
-    }
+    :space => tab.press("space")
+    :button => tab.click("Take over")
+    :flask => click_at(tab, middle_of(tab, the_flask()) + Point { y: 160.0 })
   }
 
-  expect tab.is_visible("Paused") and shows_whole_flask(tab)
+  expect tab.is_visible("Paused") and shows_whole_flask(tab, small_laptop)
   tab.press("space")
   expect not tab.is_visible("Paused") and seed_states(tab) == ["Citrine, dropped", "Ruby, next"]
 }
@@ -147,15 +146,15 @@ test "each way of taking over brings the flask into view, and Space then carries
 // If the page scrolled as the finger landed, a seed in the row would be under it as it lifted.
 test "a tap on Take over presses nothing else, however far the page has to scroll" {
   set_time_limit(120s)
-  tab = open_page("/?flask=5")
-  tab.resize(390, 800)
+  tab = open_page("/?flask=5", on: phone)
   watch_until(tab, 350)
   flask_top = tab.bounding_box(the_flask()).y
   (seed, button) = (tab.bounding_boxes(css(".seeds li"))[1], tab.bounding_box("Take over"))
-  tab.scroll_by(css("html"), 0.0, flask_top - 8.0 + button.y - seed.y)
+  scroll_to(tab, scrolled(tab) + flask_top - 8.0 + button.y - seed.y)
   tab.finger_down("Take over", seed.x + 20.0 - button.x, 20.0)
   wait(100ms)
   tab.finger_up()
-  expect tab.is_visible("Paused") and shows_whole_flask(tab)
+  expect tab.is_visible("Paused") and shows_whole_flask(tab, phone)
+  expect tab.bounding_box(the_flask()).y.is_near(8.0, 1.0)
   expect seed_states(tab) == ["Amethyst, dropped", "Sapphire, dropped", "Citrine, next"]
 }

@@ -1,13 +1,11 @@
 // What a finger does on the flask and on the main button.
 import test_tabs { BrowserTab, css, wait }
 import ./helpers {
-  open_page, saved_slab, score, scroll_to, scrolled, seed_states, slab_of, the_flask, wait_ticks,
-  wait_until_solid, watch_until,
+  open_page, phone, saved_slab, score, scroll_to, scrolled, seed_states, slab_of, the_flask,
+  wait_ticks, wait_until_solid, watch_until,
 }
 
 with test_tabs
-
-fn open_phone(address: Str) -> BrowserTab { open_page(address, width: 390, height: 800) }
 
 // A negative distance is up the screen.
 fn swipe(tab: BrowserTab, target: Str, distance: F64) {
@@ -33,7 +31,7 @@ fn pinch(tab: BrowserTab, target: Str) {
 
 test "a paused flask can be pinched and swiped, and in play a seed falls as the finger lands" {
   set_time_limit(120s)
-  tab = open_phone("/?flask=12")
+  tab = open_page("/?flask=12", on: phone)
   watch_until(tab, 500)
   tab.tap("Take over")
   pinch(tab, the_flask())
@@ -57,7 +55,7 @@ test "a paused flask can be pinched and swiped, and in play a seed falls as the 
 
 test "a swipe scrolls a demonstration, and in play it drops a seed and doesn't scroll" {
   set_time_limit(120s)
-  tab = open_phone("/?flask=5")
+  tab = open_page("/?flask=5", on: phone)
   watch_until(tab, 250)
   swipe(tab, "Take over", -100.0)
   expect scrolled(tab) > 50.0 and tab.is_visible("Take over")
@@ -86,7 +84,7 @@ table Lull     | after_tap: Str {
 }
 
 fn open_at(lull: Lull) -> BrowserTab {
-  tab = open_phone(if lull == :first_screen { "/" } else { "/?flask=5" })
+  tab = open_page(if lull == :first_screen { "/" } else { "/?flask=5" }, on: phone)
   match lull {
     :first_screen | :paused => {}
     :demo_waiting | :demo_paused => watch_until(tab, 0)
@@ -121,7 +119,7 @@ test "unless a press would drop a seed, only a tap counts, as it lifts, and a sw
 test "each seed falls as a finger lands, even the last, and the finger then does nothing more" {
   set_time_limit(120s)
   target = each(the_flask(), css("#drop"))
-  tab = open_phone("/?flask=5")
+  tab = open_page("/?flask=5", on: phone)
   for ending in ["lift", "swipe", "pause"] {
     for _ in 0..3 {
       waiting = tab.count(css(".seed-waiting, .seed-next"))

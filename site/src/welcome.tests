@@ -6,13 +6,15 @@ import ./rules/point { Point }
 
 with test_tabs
 
+type Way = button | space | flask
+
 test "Play, Space and a click on the flask all open the first lesson, and drop nothing" {
   set_time_limit(120s)
   tab = open_page("/")
-  match each(0..3) {
-    0 => tab.click("Play")
-    1 => tab.press("space")
-    else => tab.click(the_flask())
+  match each(Way.all) {
+    :button => tab.click("Play")
+    :space => tab.press("space")
+    :flask => tab.click(the_flask())
   }
 
   expect tab.address() == "/?flask=1" and seed_states(tab) == ["Ruby, next", "Sapphire, waiting"]
