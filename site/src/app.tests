@@ -1,8 +1,8 @@
 import test_tabs { css, wait }
 import ./helpers {
-  color_at, mineral_of, open_page, press_at, score, seed_states, solve, the_flask, wait_until_solid,
+  color_at, mineral_of, open_page, plain_spots, press_at, score, seed_states, solve, the_flask,
+  wait_until_solid,
 }
-import ./rules/lattice
 import ./rules/level { Level }
 import ./rules/point { Point }
 import ./rules/round { play }
@@ -23,21 +23,11 @@ test "the slab is painted in the colors of the crystals that own it" {
   slab = play(puzzle.setup, puzzle.solution).flask
   tab = open_page("/?flask=9")
   solve(tab, :lesson(9))
-  var checked = 0
-  for cell in 0..lattice.cell_count by 97 {
-    point = lattice.center(cell)
-    marks = puzzle.flecks.map(fleck => fleck.cell) + slab.crystals.map(crystal => crystal.origin)
-    if point.length() > 56.0 or marks.any(mark => lattice.center(mark).distance_to(point) < 5.0) {
-      continue
-    }
-
-    around = lattice.headings.map(heading => lattice.cell_at(point + heading * 2.0))
-    if around.any(other => slab.owner(other) != slab.owner(cell)) { continue }
-    expect mineral_of(color_at(tab, the_flask(), point)) == slab.mineral_at(cell)
-    checked += 1
+  spots = plain_spots(slab, puzzle.flecks, 97)
+  expect spots.size > 60
+  for (spot, mineral) in spots {
+    expect mineral_of(color_at(tab, the_flask(), spot)) == mineral
   }
-
-  expect checked > 60
 }
 
 test "nothing grows before the first press, and then a crystal spreads from under the dropper" {

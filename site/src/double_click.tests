@@ -2,13 +2,11 @@
 import test_tabs { BrowserTab, css, wait }
 import ./helpers {
   click_at, laptop, middle_of, open_page, press_at, scroll_to, scrolled, seed_states, short_phone,
-  small_laptop, tap_at, the_flask, wait_until_solid,
+  small_laptop, switched_on, tap_at, the_flask, wait_until_solid,
 }
 import ./rules/point { Point }
 
 with test_tabs
-
-fn switched_on(tab: BrowserTab) -> List<Text> { tab.texts(css(`[aria-pressed="true"]`)) }
 
 fn double_click_then_space(tab: BrowserTab, target: Str) {
   tab.double_click(target)

@@ -1,10 +1,20 @@
 // How real time and input become ticks. Each test reads the slab that the page saved, which gives
 // the tick and the cell of every seed exactly.
 import test_tabs { css, wait }
-import ./helpers { open_page, press_at, saved_slab, score, slab_of, the_flask, wait_until_solid }
+import ./helpers {
+  open_page, press_at, saved_slab, score, slab_of, switched_on, the_flask, wait_until_solid,
+}
 import ./rules/level { Level }
 
 with test_tabs
+
+type Way =
+  | space_on_button
+  | enter_on_button
+  | click_on_button
+  | tap_on_flask
+  | click_on_flask
+  | space
 
 // A test's wait always ends with a frame, so the gap between two is left to rules/stopwatch.tests.
 test "a press gets its exact tick, whether it's a key, a click or a tap" {
@@ -13,15 +23,22 @@ test "a press gets its exact tick, whether it's a key, a click or a tap" {
 
   // This is half-way through tick 60.
   wait(1008ms)
-  for i, delay in [50ms, 200ms, 150ms, 100ms, 200ms, 150ms] {
+  for (delay, way) in [
+    (50ms, Way.space_on_button),
+    (200ms, Way.enter_on_button),
+    (150ms, Way.click_on_button),
+    (100ms, Way.tap_on_flask),
+    (200ms, Way.click_on_flask),
+    (150ms, Way.space),
+  ] {
     wait(delay)
-    match i {
-      0 => tab.press_in("Drop the sapphire", "space")
-      1 => tab.press_in("Drop the emerald", "enter")
-      2 => tab.click("Drop the citrine")
-      3 => tab.tap(the_flask())
-      4 => tab.click(the_flask())
-      else => tab.press("space")
+    match way {
+      :space_on_button => tab.press_in("Drop the sapphire", "space")
+      :enter_on_button => tab.press_in("Drop the emerald", "enter")
+      :click_on_button => tab.click("Drop the citrine")
+      :tap_on_flask => tab.tap(the_flask())
+      :click_on_flask => tab.click(the_flask())
+      :space => tab.press("space")
     }
   }
 
@@ -60,7 +77,7 @@ test "Slow ends with the last seed, and is still on in the next flask, where Hin
   wait(1s)
   expect tab.count(css(".verdict")) == 1 and score(tab) == "10 of 10 caught"
   tab.click("Next flask")
-  expect tab.address() == "/?flask=3" and tab.texts(css(`[aria-pressed="true"]`)) == ["Slow"]
+  expect tab.address() == "/?flask=3" and switched_on(tab) == ["Slow"]
 }
 
 test "nothing pauses a flask that has set, and Space leaves its verdict alone" {

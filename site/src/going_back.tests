@@ -1,8 +1,9 @@
 // Going back to a seed. The slab that's saved afterward shows that the game went to the right tick.
 import test_tabs { BrowserTab, css, wait }
 import ./helpers {
-  carry_on, mark_at, open_page, press_at, saved_slab, score, scroll_to, scroll_to_bottom,
-  seed_states, shows_whole_flask, slab_of, small_laptop, starred, tiles, wait_until_solid,
+  carry_on, hears_keys_on_time, mark_at, open_page, press_at, saved_slab, score, scroll_to,
+  scroll_to_bottom, seed_states, shows_whole_flask, slab_of, small_laptop, starred, tiles,
+  wait_until_solid,
 }
 
 with test_tabs
@@ -87,7 +88,7 @@ test "there's no going back before the first press, or on the first screen" {
   tab.point_at(css(".actions"), tab.bounding_box(css(".actions")).width - 20.0, 20.0)
   tab.pointer_down()
   tab.pointer_up()
-  expect tab.count(css(".page:focus, .page :focus")) == 1
+  expect hears_keys_on_time(tab)
   tab.press("space")
   expect seed_states(tab)[0] == "Citrine, dropped" and tab.is_enabled("Take back")
 }

@@ -2,10 +2,11 @@ import json
 import test_tabs { BrowserTab, TestColor, TestFile, becomes_true, css, open_blank_tab, role, wait }
 import ./paint/tools { half_width }
 import ./rules/collection { Collection, Slab }
+import ./rules/flask { Flask }
 import ./rules/lattice
 import ./rules/level { Level }
 import ./rules/point { Point }
-import ./rules/puzzle { count_caught }
+import ./rules/puzzle { Fleck, count_caught }
 import ./rules/round { play }
 import ./rules/seed { Mineral }
 
@@ -78,35 +79,25 @@ pub fn slab_of(level: Level, presses: [Int]) -> Slab {
   }
 }
 
+// Saves a cabinet with just these slabs, as another tab would.
+pub fn store_slabs(tab: BrowserTab, slabs: [(Level, Slab)], is_heard: Bool = true) {
+  cabinet = Collection { slabs: Map.of(slabs, ((level, slab)) => (level.slug(), slab)) }
+  tab.store(:local, "cabinet", json.encode(cabinet), is_heard: is_heard)
+}
+
 // Opens the page for a player who has already solved these levels.
 pub fn open_with_slabs(address: Str, levels: [Level]) -> BrowserTab {
-  var collection = Collection {}
-  for level in levels {
-    puzzle = level.puzzle()
-    crystals = play(puzzle.setup, puzzle.solution).flask.crystals
-    collection.keep(level.slug(), Slab {
-      crystals,
-      flecks: puzzle.flecks,
-      caught: puzzle.flecks.size,
-    })
-  }
-
   tab = open_page(address)
-  tab.store(:local, "cabinet", json.encode(collection))
+  store_slabs(tab, levels.map(level => (level, slab_of(level, level.puzzle().solution))))
   tab
 }
 
-// Saves a cabinet with just this slab, as another tab would.
-pub fn store_slab(tab: BrowserTab, level: Level, slab: Slab, is_heard: Bool = true) {
-  var collection = Collection {}
-  collection.keep(level.slug(), slab)
-  tab.store(:local, "cabinet", json.encode(collection), is_heard: is_heard)
+// The cabinet as the browser has really stored it, whatever the page shows.
+pub fn saved_cabinet(tab: BrowserTab) -> Collection {
+  tab.stored(:local, "cabinet").map(text => json.decode<Collection>(text)) else Collection {}
 }
 
-// The level's slab as the browser has really stored it, whatever the page shows.
-pub fn saved_slab(tab: BrowserTab, level: Level) -> Slab? {
-  json.decode<Collection>(try tab.stored(:local, "cabinet")).best(level)
-}
+pub fn saved_slab(tab: BrowserTab, level: Level) -> Slab? { saved_cabinet(tab).best(level) }
 
 // Presses Space at each of these ticks, counting from now.
 pub fn press_at(tab: BrowserTab, ticks: [Int]) {
@@ -160,6 +151,17 @@ pub fn starred(tab: BrowserTab) -> List<Text> { tab.texts(css(".tile:has(.star) 
 
 pub fn score(tab: BrowserTab) -> Text { tab.texts(css(".flecks p")).join("") }
 
+// What the verdict says about the cabinet.
+pub fn cabinet_note(tab: BrowserTab) -> List<Text> { tab.texts(css(".verdict small")) }
+
+pub fn switched_on(tab: BrowserTab) -> List<Text> { tab.texts(css(`[aria-pressed="true"]`)) }
+
+// With nothing in focus, the page only gets a copy of a key's event, which is stamped when it's
+// handled and not when the key went down. On a busy device, that makes a seed fall late.
+pub fn hears_keys_on_time(tab: BrowserTab) -> Bool {
+  tab.count(css(".page:focus, .page :focus")) == 1
+}
+
 pub fn color_at(tab: BrowserTab, canvas: Str, point: Point) -> TestColor {
   scale = tab.bounding_box(canvas).width / (2.0 * half_width)
   tab.color_at(canvas, (point.x + half_width) * scale, (point.y + half_width) * scale)
@@ -169,6 +171,25 @@ pub fn color_at(tab: BrowserTab, canvas: Str, point: Point) -> TestColor {
 pub fn mark_at(tab: BrowserTab, level: Level, tick: Int) -> Mineral? {
   wait(250ms)
   mineral_of(color_at(tab, the_flask(), lattice.center(level.puzzle().setup.route.cell_at(tick))))
+}
+
+// The middles of every so many cells, leaving out those near the wall, a fleck, a seed or another
+// crystal. So each should be painted plainly, in the color of the mineral that comes with it.
+pub fn plain_spots(slab: Flask, flecks: [Fleck], step: Int) -> List<(Point, Mineral?)> {
+  marks = flecks.map(fleck => fleck.cell) + slab.crystals.map(crystal => crystal.origin)
+  var spots = List<(Point, Mineral?)>()
+  for cell in 0..lattice.cell_count by step {
+    point = lattice.center(cell)
+    if point.length() > 56.0 or marks.any(mark => lattice.center(mark).distance_to(point) < 5.0) {
+      continue
+    }
+
+    around = lattice.headings.map(heading => lattice.cell_at(point + heading * 2.0))
+    if around.any(other => slab.owner(other) != slab.owner(cell)) { continue }
+    spots.push((point, slab.mineral_at(cell)))
+  }
+
+  spots
 }
 
 // The mineral that a person would take a color for, or none for the dark liquid.

@@ -1,7 +1,7 @@
-import test_tabs { BrowserTab, css, role, wait }
+import test_tabs { css, role, wait }
 import ./helpers {
-  open_page, open_with_slabs, scroll_to_bottom, seed_states, shows_whole_flask, small_laptop,
-  the_flask,
+  hears_keys_on_time, open_page, open_with_slabs, scroll_to_bottom, seed_states, shows_whole_flask,
+  small_laptop, the_flask,
 }
 
 with test_tabs
@@ -61,10 +61,6 @@ test "the sound stays off after a reload, until M turns it on" {
   tab.press("m")
   expect tab.is_visible("Turn sound off")
 }
-
-// With nothing in focus, the page only gets a copy of a key's event, which is stamped when it's
-// handled and not when the key went down. On a busy device, that makes a seed fall late.
-fn hears_keys_on_time(tab: BrowserTab) -> Bool { tab.count(css(".page:focus, .page :focus")) == 1 }
 
 test "Space keeps its own time in a flask that's opened by a link, and after a click on the flask" {
   tab = open_page("/?flask=2")

@@ -3,7 +3,8 @@ import json
 import random
 import test_tabs { BrowserTab, css }
 import ./helpers {
-  open_page, press_at, saved_slab, slab_of, starred, store_slab, tiles, wait_until_solid,
+  cabinet_note, open_page, press_at, saved_cabinet, saved_slab, slab_of, starred, store_slabs,
+  tiles, wait_until_solid,
 }
 import ./rules/collection { Collection }
 import ./rules/level { Level }
@@ -25,7 +26,7 @@ test "once there's room, an offer stores the tab's unsaved slabs, and keeps the 
   tab.press("n")
   press_at(tab, [257, 366, 428])
   wait_until_solid()
-  expect tab.texts(css(".verdict small")) == ["This slab is now in your cabinet."]
+  expect cabinet_note(tab) == ["This slab is now in your cabinet."]
   for _ in 0..2 {
     expect tiles(tab)[1..4]
       == ["Flawless · 10 of 10 flecks", "Flawless · 9 of 9 flecks", "Flawless · 12 of 12 flecks"]
@@ -36,16 +37,22 @@ test "once there's room, an offer stores the tab's unsaved slabs, and keeps the 
 
 data Try { level: Level, presses: List<Int>, earns_star: Bool = false }
 
+// A hasty try drops all its seeds on one tick, so it wastes all but the first.
+const hasty_first = Try { level: :lesson(1), presses: [0, 0] }
+const hasty_second = Try { level: :lesson(2), presses: [0, 0] }
+const hasty_third = Try { level: :lesson(3), presses: [0, 0, 0] }
+const starred_second = Try { level: :lesson(2), presses: [207, 297], earns_star: true }
+
 // For each flask, some of these tie and some are better.
 const tries: List<Try> = [
-  Try { level: :lesson(1), presses: [0, 0] },
-  Try { level: :lesson(1), presses: [30, 30] },
-  Try { level: :lesson(2), presses: [0, 0] },
-  Try { level: :lesson(2), presses: [30, 30] },
-  Try { level: :lesson(2), presses: [207, 297], earns_star: true },
-  Try { level: :lesson(2), presses: [207, 299], earns_star: true },
-  Try { level: :lesson(3), presses: [0, 0, 0] },
-  Try { level: :lesson(3), presses: [30, 30, 30] },
+  hasty_first,
+  Try { ..hasty_first, presses: [30, 30] },
+  hasty_second,
+  Try { ..hasty_second, presses: [30, 30] },
+  starred_second,
+  Try { ..starred_second, presses: [207, 299] },
+  hasty_third,
+  Try { ..hasty_third, presses: [30, 30, 30] },
 ]
 
 fn play(tab: BrowserTab, one: Try) {
@@ -53,13 +60,10 @@ fn play(tab: BrowserTab, one: Try) {
   press_at(tab, one.presses)
 }
 
-fn stored(tab: BrowserTab) -> Collection {
-  tab.stored(:local, "cabinet").map(text => json.decode<Collection>(text)) else Collection {}
-}
-
 test "as room comes and goes, two tabs store what they would have if each had waited for room" {
   set_time_limit(240s)
-  var rng = random.new(each(0..4))
+  random_seed = each(0..4)
+  var rng = random.new(random_seed)
   tabs = [open_page("/?flask=1"), open_page("/?flask=1")]
   var model = Collection {}, waiting = [List<Try>(), List<Try>()]
   for step in 0..10 {
@@ -83,37 +87,37 @@ test "as room comes and goes, two tabs store what they would have if each had wa
       expect starred(tab).size == model.stars.size
     }
 
-    expect stored(tab) == model
+    expect saved_cabinet(tab) == model
   }
 }
 
 test "saving again doesn't bring back a slab or a star that another tab has discarded" {
   set_time_limit(120s)
   tab = open_page("/?flask=1")
-  play(tab, tries[4])
+  play(tab, starred_second)
   tab.set_storage_full(true)
-  play(tab, tries[0])
+  play(tab, hasty_first)
   tab.set_storage_full(false)
   other = open_page("/?flask=1")
   other.click("Look at Head Start")
   other.click("Discard")
-  play(tab, tries[6])
-  expect stored(tab).slabs.keys() == ["1", "3"] and stored(tab).stars.is_empty()
+  play(tab, hasty_third)
+  expect saved_cabinet(tab).slabs.keys() == ["1", "3"] and saved_cabinet(tab).stars.is_empty()
   expect tiles(tab)[1] == "Still liquid"
 }
 
 test "a discard that couldn't be stored is stored later, unless another tab has saved since" {
   set_time_limit(120s)
   tab = open_page("/?flask=1")
-  play(tab, tries[0])
+  play(tab, hasty_first)
   tab.set_storage_full(true)
   tab.click("Look at First Frost")
   tab.click("Discard")
   tab.set_storage_full(false)
   better = slab_of(:lesson(1), [271, 420])
   has_saved = each(false, true)
-  if has_saved { store_slab(tab, :lesson(1), better) }
-  play(tab, tries[2])
+  if has_saved { store_slabs(tab, [(:lesson(1), better)]) }
+  play(tab, hasty_second)
   expect saved_slab(tab, :lesson(2)) == slab_of(:lesson(2), [0, 0])
   expect saved_slab(tab, :lesson(1)) == if has_saved { some(better) } else { none }
 }
@@ -128,8 +132,7 @@ test "a swap that couldn't be stored is stored later, unless another tab has sav
   wait_until_solid()
   tab.set_storage_full(true)
   tab.click("Keep this one instead")
-  expect tab.texts(css(".verdict small"))
-    == ["This browser couldn't store the slab. Save its picture to keep it."]
+  expect cabinet_note(tab) == ["This browser couldn't store the slab. Save its picture to keep it."]
   tab.set_storage_full(false)
   has_saved = each(false, true)
   if has_saved {
@@ -151,11 +154,11 @@ test "saving again still puts aside text that was damaged meanwhile" {
   (text, key) = each(("[]", "cabinet.unread"), (`{"slabs":{"4":"?"}}`, "cabinet.replaced"))
   tab = open_page("/?flask=1")
   tab.set_storage_full(true)
-  play(tab, tries[0])
+  play(tab, hasty_first)
   tab.set_storage_full(false)
   tab.store(:local, "cabinet", text)
-  play(tab, tries[2])
-  expect stored(tab).slabs.keys() == ["1", "2"] and tab.stored(:local, key) == text
+  play(tab, hasty_second)
+  expect saved_cabinet(tab).slabs.keys() == ["1", "2"] and tab.stored(:local, key) == text
 }
 
 // Chromium lets a site store this many characters, counting the keys.
@@ -169,16 +172,16 @@ test "a slab is stored if there's room for it, even if there's none for the tab'
   set_time_limit(120s)
   tab = open_page("/?flask=2")
   leave_room(tab, 0)
-  play(tab, tries[4])
+  play(tab, starred_second)
   expect tab.stored(:local, "cabinet") is none
 
   // The second lesson's slab is the larger, so this isn't enough for both.
   leave_room(tab, 2 * json.encode(slab_of(:lesson(1), [0, 0])).size)
-  play(tab, tries[0])
+  play(tab, hasty_first)
   wait_until_solid()
-  expect stored(tab).slabs.keys() == ["1"] and starred(tab) == ["Head Start"]
-  expect tab.texts(css(".verdict small")) == ["This slab is now in your cabinet."]
+  expect saved_cabinet(tab).slabs.keys() == ["1"] and starred(tab) == ["Head Start"]
+  expect cabinet_note(tab) == ["This slab is now in your cabinet."]
   tab.store(:local, "x", none)
-  play(tab, tries[6])
-  expect stored(tab).slabs.size == 3 and stored(tab).has_star(:lesson(2))
+  play(tab, hasty_third)
+  expect saved_cabinet(tab).slabs.size == 3 and saved_cabinet(tab).has_star(:lesson(2))
 }

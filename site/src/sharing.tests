@@ -2,14 +2,16 @@
 import json
 import test_tabs { BrowserTab, TestColor, css }
 import ./helpers {
-  download_picture, mineral_of, open_page, open_with_slabs, press_at, wait_until_solid,
+  download_picture, mineral_of, open_page, open_with_slabs, plain_spots, press_at, store_slabs,
+  wait_until_solid,
 }
 import ./paint/tools { half_width }
 import ./png { Picture, read_png }
 import ./rules/collection { Collection, Slab }
-import ./rules/pins { old_cabinet }
 import ./rules/flask { Flask }
 import ./rules/lattice
+import ./rules/level { Level }
+import ./rules/pins { old_cabinet }
 import ./rules/point { Point }
 import ./rules/puzzle { Fleck }
 import ./rules/round { play }
@@ -29,21 +31,9 @@ fn is_light(color: TestColor, level: Int) -> Bool { min(color.r, min(color.g, co
 // Expects each crystal's color well inside it, and a white star on just the flecks that were
 // caught.
 fn expect_slab(picture: Picture, slab: Flask, flecks: [Fleck]) {
-  marks = flecks.map(fleck => fleck.cell) + slab.crystals.map(crystal => crystal.origin)
-  var checked = 0
-  for cell in 0..lattice.cell_count by 7 {
-    point = lattice.center(cell)
-    if point.length() > 56.0 or marks.any(mark => lattice.center(mark).distance_to(point) < 5.0) {
-      continue
-    }
-
-    around = lattice.headings.map(heading => lattice.cell_at(point + heading * 2.0))
-    if around.any(other => slab.owner(other) != slab.owner(cell)) { continue }
-    expect mineral_of(color_in(picture, point)) == slab.mineral_at(cell)
-    checked += 1
-  }
-
-  expect checked > 1000
+  spots = plain_spots(slab, flecks, 7)
+  expect spots.size > 1000
+  for (spot, mineral) in spots { expect mineral_of(color_in(picture, spot)) == mineral }
   for fleck in flecks {
     is_star = is_light(color_in(picture, lattice.center(fleck.cell)), 225)
     expect is_star == (slab.mineral_at(fleck.cell) == fleck.mineral)
@@ -87,10 +77,8 @@ test "a picture from the cabinet shows that slab, and not the flask that's being
 }
 
 fn caption_of(slug: Str, slab: Slab) -> List<List<(Int, Int)>> {
-  var collection = Collection {}
-  collection.keep(slug, slab)
   tab = open_page("/?flask=2")
-  tab.store(:local, "cabinet", json.encode(collection))
+  store_slabs(tab, [(Level.from_slug(slug) else panic("it's a level"), slab)])
   tab.click(css(".look"))
   lines = caption(saved_picture(tab))
   tab.close()

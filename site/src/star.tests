@@ -1,7 +1,7 @@
 import json
 import test_tabs { BrowserTab, css, wait }
 import ./helpers {
-  carry_on, open_page, press_at, saved_slab, slab_of, starred, store_slab, tiles, wait_until_solid,
+  carry_on, open_page, press_at, saved_slab, slab_of, starred, store_slabs, tiles, wait_until_solid,
 }
 import ./rules/level { Level }
 
@@ -102,7 +102,7 @@ test "two tabs that are played at once keep both their stars" {
 test "Undo brings back a star that this tab hadn't heard of when it discarded the slab" {
   slab = slab_of(:lesson(1), [271, 420])
   tab = open_page("/?flask=2")
-  store_slab(tab, :lesson(1), slab)
+  store_slabs(tab, [(:lesson(1), slab)])
   tab.click("Look at First Frost")
   with_star = `{"stars":["1"],"slabs":{"1":` + json.encode(slab) + "}}"
   tab.store(:local, "cabinet", with_star, is_heard: false)

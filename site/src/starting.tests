@@ -1,8 +1,9 @@
 // What's in view as a try or a demonstration starts.
 import test_tabs { BrowserTab, css, wait }
 import ./helpers {
-  Screen, middle_of, open_page, press_at, scroll_to, scrolled, seed_states, shortest_phone,
-  shows_whole, shows_whole_flask, sideways_phone, tap_at, the_flask, wait_until_solid,
+  Screen, hears_keys_on_time, middle_of, open_page, press_at, scroll_to, scrolled, seed_states,
+  shortest_phone, shows_whole, shows_whole_flask, sideways_phone, tap_at, the_flask,
+  wait_until_solid,
 }
 
 with test_tabs
@@ -52,7 +53,7 @@ test "after Try again on a short phone, three quick taps on one spot take three 
 const screens: List<Screen> = [shortest_phone, sideways_phone, (375, 380), (480, 280)]
 
 fn expect_fresh_and_in_view(tab: BrowserTab, screen: Screen) {
-  expect seed_states(tab)[0].ends_with("next") and tab.count(css(".page :focus, .page:focus")) == 1
+  expect seed_states(tab)[0].ends_with("next") and hears_keys_on_time(tab)
   (top, bottom) = game_span(tab)
   expect shows_whole_flask(tab, screen)
   expect shows_game(tab, screen) or bottom - top > F64(screen.1)

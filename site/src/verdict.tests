@@ -1,7 +1,7 @@
 import test_tabs { BrowserTab, css, wait }
 import ./helpers {
-  carry_on, open_page, press_at, saved_slab, score, seed_states, slab_of, solve, store_slab,
-  wait_until_solid, watch_until,
+  cabinet_note, carry_on, open_page, press_at, saved_slab, score, seed_states, slab_of, solve,
+  store_slabs, wait_until_solid, watch_until,
 }
 
 with test_tabs
@@ -70,8 +70,7 @@ test "a slab that the browser couldn't save isn't said to be in the cabinet" {
   press_at(tab, [0, 0])
   wait_until_solid()
   expect tab.stored(:local, "cabinet") is none
-  expect tab.texts(css(".verdict small"))
-    == ["This browser couldn't store the slab. Save its picture to keep it."]
+  expect cabinet_note(tab) == ["This browser couldn't store the slab. Save its picture to keep it."]
 
   // That slab will go with the page, so a tie with it gets the warning too.
   play_first_lesson(tab, [60, 60])
@@ -98,8 +97,6 @@ test "the verdict says that a slab is in the cabinet just when it's stored, as r
     tab.press("r")
   }
 }
-
-fn cabinet_note(tab: BrowserTab) -> List<Text> { tab.texts(css(".verdict small")) }
 
 fn play_first_lesson(tab: BrowserTab, presses: [Int]) {
   tab.press("r")
@@ -135,7 +132,7 @@ test "there's nothing to swap for a worse slab, the very one that's kept, or a d
   expect cabinet_note(tab) == ["This slab is now in your cabinet."] and not tab.is_visible(swap)
 
   // The demonstration's slab is as good as this one, and different.
-  store_slab(tab, :lesson(1), slab_of(:lesson(1), [271, 480]))
+  store_slabs(tab, [(:lesson(1), slab_of(:lesson(1), [271, 480]))])
   expect tab.is_visible(swap)
   tab.press("r")
   tab.click("Show me")
@@ -148,13 +145,13 @@ test "the swap doesn't replace a better slab that another tab has kept meanwhile
   set_time_limit(120s)
   better = slab_of(:lesson(1), [271, 420])
   tab = open_page("/?flask=1")
-  store_slab(tab, :lesson(1), slab_of(:lesson(1), [60, 60]))
+  store_slabs(tab, [(:lesson(1), slab_of(:lesson(1), [60, 60]))])
   play_first_lesson(tab, [0, 0])
   expect tab.is_visible(swap)
 
   // A tab that hasn't heard of the better slab still has the button.
   is_heard = each(true, false)
-  store_slab(tab, :lesson(1), better, is_heard: is_heard)
+  store_slabs(tab, [(:lesson(1), better)], is_heard: is_heard)
   if not is_heard { tab.click(swap) }
   expect saved_slab(tab, :lesson(1)) == better
   expect cabinet_note(tab).is_empty() and not tab.is_visible(swap)
