@@ -1,8 +1,10 @@
 // When a try's slab reaches the cabinet, and which slab the cabinet keeps.
 import test_tabs { css, wait }
 import ./helpers {
-  open_page, press_at, saved_slab, score, seed_states, slab_of, tiles, wait_until_solid,
+  color_at, mineral_of, open_page, press_at, saved_slab, score, seed_states, slab_of, solve, tiles,
+  wait_until_solid, waste_the_flask,
 }
+import ./rules/point { Point }
 
 with test_tabs
 
@@ -84,4 +86,52 @@ test "however the player leaves after the last seed, the cabinet has the slab as
   }
 
   expect saved_slab(open_page("/?flask=3"), :lesson(1)) == slab_of(:lesson(1), presses)
+}
+
+test "a better slab replaces a worse one, but not the other way round, and it outlasts a reload" {
+  set_time_limit(180s)
+  tab = open_page("/?flask=1")
+  waste_the_flask(tab)
+  expect tiles(tab)[..2] == ["Cloudy · 3 of 6 flecks", "Still liquid"]
+  expect tab.is_visible("0 of 12 flawless") and tab.is_visible("This slab is now in your cabinet.")
+  tab.click("Try again")
+  solve(tab, :lesson(1))
+  tab.click("Try again")
+  waste_the_flask(tab)
+  expect tiles(tab)[0] == "Flawless · 6 of 6 flecks" and tab.is_visible("1 of 12 flawless")
+  expect not tab.is_visible("This slab is now in your cabinet.")
+
+  // The first slab was all ruby, so a sapphire shows that the picture has changed too.
+  puzzle = Level.lesson(1).puzzle()
+  spot = puzzle.setup.route.point_at(puzzle.solution[1]) + Point { x: 3.0, y: 4.0 }
+  expect mineral_of(color_at(tab, css(".tile canvas"), spot)) == :sapphire
+  tab.reload()
+  wait(250ms)
+  expect tiles(tab)[0] == "Flawless · 6 of 6 flecks"
+  expect mineral_of(color_at(tab, css(".tile canvas"), spot)) == :sapphire
+}
+
+test "a demonstration's slab isn't kept" {
+  set_time_limit(120s)
+  tab = open_page("/?flask=1")
+  tab.click("Show me")
+  wait(22s)
+  expect tab.is_visible("Like so") and tiles(tab)[0] == "Still liquid"
+}
+
+test "a slab is kept even if the last seed itself fills the last liquid cell" {
+  set_time_limit(120s)
+  tab = open_page("/?flask=12")
+  press_at(tab, [60, 86, 87, 258, 424, 591, 1121])
+  expect seed_states(tab)[6] == "Citrine, dropped" and tab.is_visible("Try again")
+  wait(500ms)
+  expect tiles(tab)[11] == "Cloudy · 6 of 21 flecks"
+}
+
+test "a slab that the last seed finishes is kept at once, even if there's no tick after it" {
+  set_time_limit(120s)
+  tab = open_page("/?flask=12")
+  press_at(tab, [60, 86, 87, 258, 424, 591, 1121])
+  tab.click("Try again")
+  expect tiles(tab)[11] == "Cloudy · 6 of 21 flecks"
 }

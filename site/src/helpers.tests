@@ -133,6 +133,12 @@ pub fn solve(tab: BrowserTab, level: Level) {
   wait_until_solid()
 }
 
+// Drops up to five seeds on one spot, so that only the first grows, and waits for it to set.
+pub fn waste_the_flask(tab: BrowserTab) {
+  press_at(tab, [0, 0, 0, 0, 0])
+  wait_until_solid()
+}
+
 // The browser encodes a picture in real time, while the test's clock runs as fast as it can. So on
 // a busy machine this takes many of the test's seconds.
 pub fn download_picture(tab: BrowserTab) -> TestFile {

@@ -1,15 +1,26 @@
-// Saving again after storage has been full, whatever other tabs have saved meanwhile.
+// Saving from two tabs, and saving again after storage has been full.
 import json
 import random
 import test_tabs { BrowserTab, css }
 import ./helpers {
   cabinet_note, open_page, press_at, saved_cabinet, saved_slab, slab_of, starred, store_slabs,
-  tiles, wait_until_solid,
+  tiles, wait_until_solid, waste_the_flask,
 }
 import ./rules/collection { Collection }
 import ./rules/level { Level }
 
 with test_tabs
+
+test "two tabs that finish together keep both slabs" {
+  set_time_limit(120s)
+  (one, other) = (open_page("/?flask=1"), open_page("/?flask=wild-7"))
+  press_at(one, [0, 0])
+  waste_the_flask(other)
+  for tab in [one, other] {
+    expect tiles(tab).size == 13 and tiles(tab).count(text => text != "Still liquid") == 2
+    expect tab.texts(css(".tile .title"))[12] == "No. 7"
+  }
+}
 
 test "once there's room, an offer stores the tab's unsaved slabs, and keeps the other tab's" {
   set_time_limit(120s)

@@ -1,4 +1,4 @@
-// What's in a saved picture. These read the PNG that the page offers for download.
+// Saved pictures and copied links. A picture is read back from the PNG that the page offers.
 import json
 import test_tabs { BrowserTab, TestColor, css }
 import ./helpers {
@@ -103,4 +103,22 @@ test "a picture's caption has the flask's title, the slab's score and the series
     other = caption_of(slug, slabs[saved])
     expect [0, 1, 2].map(line => other[line] != first[line]) == changed
   }
+}
+
+test "the slab that was just finished can be saved as a picture" {
+  set_time_limit(120s)
+  tab = open_page("/?flask=2")
+  press_at(tab, [0, 60])
+  wait_until_solid()
+  picture = download_picture(tab)
+  expect picture.name == "seeds-in-the-flask-2.png" and picture.body[1..4] == "PNG".bytes
+  expect picture.body.be32(16) == 1800 and picture.body.be32(20) == 2100
+}
+
+test "a copied link opens the slab's flask, and not the one being played" {
+  tab = open_with_slabs("/?flask=1", [:wild(42)])
+  tab.click("Look at No. 42")
+  tab.click("Copy link")
+  link = tab.copied() else ""
+  expect link.starts_with("http") and link.ends_with("/?flask=wild-42")
 }

@@ -1,3 +1,4 @@
+// Which tries earn a star, and where it shows.
 import json
 import test_tabs { BrowserTab, css, wait }
 import ./helpers {

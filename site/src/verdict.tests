@@ -1,3 +1,4 @@
+// What the verdict says and offers, including the swap for an equally good slab.
 import test_tabs { BrowserTab, css, wait }
 import ./helpers {
   cabinet_note, carry_on, open_page, press_at, saved_slab, score, seed_states, slab_of, solve,

@@ -1,8 +1,6 @@
+// A slab's large view, with Discard and Undo.
 import test_tabs { css, role, wait }
-import ./helpers {
-  color_at, download_picture, mineral_of, open_page, open_with_slabs, press_at, saved_slab,
-  seed_states, wait_until_solid,
-}
+import ./helpers { color_at, mineral_of, open_with_slabs, press_at, saved_slab, seed_states }
 import ./rules/level { Level }
 import ./rules/point { Point }
 
@@ -19,24 +17,6 @@ test "a slab opens large, and the game waits meanwhile" {
   expect colors == [some(:sapphire), some(:citrine), some(:ruby)]
   tab.press("escape")
   expect tab.is_visible("Paused") and seed_states(tab)[0] == "Ruby, next"
-}
-
-test "the slab that was just finished can be saved as a picture" {
-  set_time_limit(120s)
-  tab = open_page("/?flask=2")
-  press_at(tab, [0, 60])
-  wait_until_solid()
-  picture = download_picture(tab)
-  expect picture.name == "seeds-in-the-flask-2.png" and picture.body[1..4] == "PNG".bytes
-  expect picture.body.be32(16) == 1800 and picture.body.be32(20) == 2100
-}
-
-test "a copied link opens the slab's flask, and not the one being played" {
-  tab = open_with_slabs("/?flask=1", [:wild(42)])
-  tab.click("Look at No. 42")
-  tab.click("Copy link")
-  link = tab.copied() else ""
-  expect link.starts_with("http") and link.ends_with("/?flask=wild-42")
 }
 
 test "a discarded slab can be brought back" {
