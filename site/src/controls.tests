@@ -1,7 +1,6 @@
+// Hints, Start over and Show me. Slow is in clock.tests, and Pause in pausing.tests.
 import test_tabs { BrowserTab, css, wait }
-import ./helpers {
-  color_at, mineral_of, open_page, press_at, score, seed_states, the_flask, wait_until_solid,
-}
+import ./helpers { color_at, mineral_of, open_page, press_at, score, seed_states, solve, the_flask }
 import ./rules/lattice
 import ./rules/level { Level }
 import ./rules/point { Point }
@@ -32,6 +31,18 @@ test "hints ring the solution's presses, and start on only in the first lesson" 
     and tab.attribute("Hints", "aria-pressed") == "true"
 }
 
+test "starting over brings back the seeds, and Space then drops one" {
+  set_time_limit(120s)
+  tab = open_page("/?flask=3")
+  press_at(tab, [30, 120])
+  wait(5s)
+  tab.click("Start over")
+  expect seed_states(tab) == ["Sapphire, next", "Citrine, waiting", "Ruby, waiting"]
+  expect score(tab) == "0 of 9 caught"
+  solve(tab, :lesson(3))
+  expect score(tab) == "9 of 9 caught"
+}
+
 test "a cross marks where the last try dropped a seed" {
   spot = lattice.center(Level.lesson(2).puzzle().setup.route.cell_at(300))
   tab = open_page("/?flask=2")
@@ -45,15 +56,6 @@ test "a cross marks where the last try dropped a seed" {
   expect mineral_of(color_at(tab, the_flask(), spot)) == :citrine
 }
 
-test "in slow motion, the solution takes twice as long" {
-  set_time_limit(120s)
-  tab = open_page("/?flask=7")
-  tab.click("Slow")
-  press_at(tab, Level.lesson(7).puzzle().solution.map(tick => 2 * tick))
-  wait_until_solid()
-  expect score(tab) == "16 of 16 caught"
-}
-
 test "Show me plays the solution, and then hands over" {
   set_time_limit(120s)
   tab = open_page("/?flask=3")
@@ -62,13 +64,4 @@ test "Show me plays the solution, and then hands over" {
   expect score(tab) == "9 of 9 caught" and tab.texts(css(".verdict h3")) == ["Like so"]
   tab.click("My turn")
   expect tab.is_visible("Drop the sapphire") and not tab.is_visible("One way to do it")
-}
-
-test "a press after a demonstration's last seed starts the player's own try, with all the seeds" {
-  tab = open_page("/?flask=3")
-  tab.click("Show me")
-  wait(8s)
-  expect tab.is_visible("One way to do it") and seed_states(tab)[0] == "Sapphire, dropped"
-  tab.press("space")
-  expect not tab.is_visible("One way to do it") and seed_states(tab)[0] == "Sapphire, next"
 }

@@ -1,8 +1,6 @@
+// The shortcuts, and Space. Carrying on by a key is in pausing.tests.
 import test_tabs { css, role, wait }
-import ./helpers {
-  hears_keys_on_time, open_page, open_with_slabs, scroll_to_bottom, seed_states, shows_whole_flask,
-  small_laptop, the_flask,
-}
+import ./helpers { hears_keys_on_time, open_page, open_with_slabs, seed_states, the_flask }
 
 with test_tabs
 
@@ -29,19 +27,19 @@ test "each shortcut does what the help says" {
   expect tab.has_text(css("dialog dl"), "Take back")
 }
 
+test "holding Space drops one seed" {
+  tab = open_page("/?flask=3")
+  tab.key_down("space")
+  wait(1s)
+  tab.key_repeat("space")
+  tab.key_up("space")
+  expect seed_states(tab) == ["Sapphire, dropped", "Citrine, next", "Ruby, waiting"]
+}
+
 test "Space on another button presses that button, and drops nothing" {
   tab = open_page("/?flask=2")
   tab.press_in("Hints", "space")
   expect tab.attribute("Hints", "aria-pressed") == "true" and seed_states(tab)[0] == "Citrine, next"
-}
-
-test "the help pauses the game, and Space carries on once it's closed" {
-  tab = open_page("/?flask=2")
-  tab.click("How to play")
-  tab.press("escape")
-  expect tab.is_visible("Paused")
-  tab.press("space")
-  expect not tab.is_visible("Paused") and tab.count(role(:dialog)) == 0
 }
 
 test "the game's shortcuts do nothing on the first screen" {
@@ -111,79 +109,4 @@ test "wherever the player clicks, and after any of the buttons, keys still keep 
 
   tab.reload()
   expect hears_keys_on_time(tab)
-}
-
-test "after a click or a tap on Cabinet, Space or P carries on with the flask in view" {
-  set_time_limit(120s)
-  tab = open_page("/?flask=2")
-  tab.press("space")
-  wait(1s)
-  if each(false, true) { tab.tap("Cabinet") } else { tab.click("Cabinet") }
-  expect tab.is_visible("Paused") and not shows_whole_flask(tab, small_laptop)
-  expect tab.bounding_box(css("#cabinet")).y.is_near(0.0, 1.0)
-  tab.press(each("space", "p"))
-  expect not tab.is_visible("Paused") and shows_whole_flask(tab, small_laptop)
-  expect seed_states(tab) == ["Citrine, dropped", "Ruby, next"]
-  tab.press("space")
-  expect seed_states(tab) == ["Citrine, dropped", "Ruby, dropped"]
-}
-
-test "someone who reaches Cabinet by Tab presses it with Space, and keeps their place" {
-  tab = open_page("/?flask=2")
-  tab.press_in("Wild", "tab")
-  for _ in 0..2 {
-    tab.press("space")
-    expect tab.is_visible("Paused")
-      and tab.is_focused("Cabinet")
-      and not shows_whole_flask(tab, small_laptop)
-    tab.press("p")
-  }
-
-  expect seed_states(tab)[0] == "Citrine, next"
-}
-
-// The clicks that leave the game paused, with no dialog open.
-const ways_to_pause: List<List<Text>> = [
-  ["Pause"],
-  ["Cabinet"],
-  ["Cabinet", "Turn sound off"],
-  ["How to play", "Close"],
-  ["Look at First Frost", "Close"],
-  ["Look at First Frost", "Copy link", "Close"],
-  ["Look at First Frost", "Discard", "Undo"],
-  ["Look at First Frost", "Discard"],
-]
-
-test "whichever clicks paused the game, a key carries on with the flask in view, and Space then drops" {
-  set_time_limit(180s)
-  key = each("space", "p")
-  tab = open_with_slabs("/?flask=2", [:lesson(1)])
-  for clicks in ways_to_pause {
-    for target in clicks { tab.click(target) }
-    expect tab.is_visible("Paused")
-    scroll_to_bottom(tab)
-    expect not shows_whole_flask(tab, small_laptop)
-    tab.press(key)
-    expect not tab.is_visible("Paused") and shows_whole_flask(tab, small_laptop)
-    tab.press("space")
-    expect seed_states(tab) == ["Citrine, dropped", "Ruby, next"]
-    tab.press("r")
-  }
-}
-
-test "closing a slab leaves the player in the cabinet, and R then brings the flask back into view" {
-  tab = open_with_slabs("/?flask=2", [:lesson(1)])
-  tab.click("Cabinet")
-  is_by_key = each(false, true)
-  if is_by_key {
-    tab.press_in("Look at First Frost", "space")
-  } else {
-    tab.click("Look at First Frost")
-  }
-
-  tab.press("escape")
-  expect tab.is_focused(if is_by_key { "Look at First Frost" } else { "Carry on" })
-  expect tab.bounding_box(css("#cabinet")).y.is_near(0.0, 1.0)
-  tab.press("r")
-  expect not tab.is_visible("Paused") and shows_whole_flask(tab, small_laptop)
 }

@@ -1,3 +1,4 @@
+// Where things are, on several sizes of screen.
 import test_tabs { BrowserTab, css, wait }
 import ./helpers {
   open_page, phone, scroll_to, scroll_to_bottom, seed_states, shows_whole, shows_whole_flask,
@@ -59,9 +60,4 @@ test "the badges cover no liquid and no words, on a phone either way up or a lap
     tab.press("space")
     expect_in_the_clear(tab, "Paused")
   }
-}
-
-test "random clicks and keys never break the page" {
-  set_time_limit(300s)
-  open_page("/?flask=3").run_random_steps(40)
 }

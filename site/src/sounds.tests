@@ -1,3 +1,4 @@
+// Which chimes are rung. A fake speaker listens.
 import test_tabs { css, wait }
 import ./helpers {
   carry_on, open_page, phone, press_at, score, the_flask, wait_until_solid, watch_until,

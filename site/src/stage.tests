@@ -1,8 +1,12 @@
+// What's painted on the canvas.
 import test_tabs { BrowserTab, wait }
-import ./helpers { color_at, mineral_of, open_page, press_at, the_flask, wait_until_solid }
+import ./helpers {
+  color_at, mineral_of, open_page, plain_spots, press_at, solve, the_flask, wait_until_solid,
+}
 import ./rules/lattice
 import ./rules/level { Level }
 import ./rules/point { Point }
+import ./rules/round { play }
 import ./rules/seed { Mineral }
 
 with test_tabs
@@ -109,4 +113,29 @@ test "an amethyst that crosses the whole flask by its slowest face is painted up
   press_at(tab, [333, 333, 333, 333, 333])
   wait(26s)
   expect mineral_of(color_at(tab, the_flask(), Point { x: 34.2, y: 46.1 })) == :amethyst
+}
+
+test "nothing grows before the first press, and then a crystal spreads from under the dropper" {
+  spot = Level.lesson(1).puzzle().setup.route.point_at(600)
+  tab = open_page("/?flask=1")
+  press_at(tab, [600])
+
+  // A ruby's corner covers five cells a second, and there's no fleck to the west.
+  west = Point { x: -1.0, y: 0.05 }
+  wait(4s)
+  expect mineral_of(color_at(tab, the_flask(), spot + west * 16.0)) == :ruby
+  expect mineral_of(color_at(tab, the_flask(), spot + west * 25.0)) is none
+}
+
+test "the slab is painted in the colors of the crystals that own it" {
+  set_time_limit(120s)
+  puzzle = Level.lesson(9).puzzle()
+  slab = play(puzzle.setup, puzzle.solution).flask
+  tab = open_page("/?flask=9")
+  solve(tab, :lesson(9))
+  spots = plain_spots(slab, puzzle.flecks, 97)
+  expect spots.size > 60
+  for (spot, mineral) in spots {
+    expect mineral_of(color_at(tab, the_flask(), spot)) == mineral
+  }
 }

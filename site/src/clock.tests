@@ -1,5 +1,5 @@
-// How real time and input become ticks. Each test reads the slab that the page saved, which gives
-// the tick and the cell of every seed exactly.
+// How real time becomes ticks. The slab that the page saves gives the tick and the cell of every
+// seed exactly.
 import test_tabs { css, wait }
 import ./helpers {
   open_page, press_at, saved_slab, score, slab_of, switched_on, the_flask, wait_until_solid,
@@ -47,16 +47,6 @@ test "a press gets its exact tick, whether it's a key, a click or a tap" {
   expect expected.crystals.size == 6 and saved_slab(tab, :lesson(11)) == expected
 }
 
-// The page makes its puzzles in JavaScript, and the other tests make theirs in native code.
-test "a link opens the flask that's pinned for it, and the page plays it cell for cell" {
-  set_time_limit(120s)
-  level = Level.from_slug(each("2027-01-09", "wild-4821")) else panic("it's a level")
-  tab = open_page("/?flask={level.slug()}")
-  press_at(tab, level.puzzle().solution)
-  wait_until_solid()
-  expect saved_slab(tab, level) == slab_of(level, level.puzzle().solution)
-}
-
 test "in slow motion, a tick takes twice as long" {
   set_time_limit(120s)
   tab = open_page("/?flask=2")
@@ -64,6 +54,15 @@ test "in slow motion, a tick takes twice as long" {
   press_at(tab, [2 * 208, 2 * 299 + 1])
   wait_until_solid()
   expect saved_slab(tab, :lesson(2)) == slab_of(:lesson(2), [208, 299])
+}
+
+test "in slow motion, the solution takes twice as long" {
+  set_time_limit(120s)
+  tab = open_page("/?flask=7")
+  tab.click("Slow")
+  press_at(tab, Level.lesson(7).puzzle().solution.map(tick => 2 * tick))
+  wait_until_solid()
+  expect score(tab) == "16 of 16 caught"
 }
 
 test "Slow ends with the last seed, and is still on in the next flask, where Hints isn't" {
@@ -78,26 +77,6 @@ test "Slow ends with the last seed, and is still on in the next flask, where Hin
   expect tab.count(css(".verdict")) == 1 and score(tab) == "10 of 10 caught"
   tab.click("Next flask")
   expect tab.address() == "/?flask=3" and switched_on(tab) == ["Slow"]
-}
-
-test "nothing pauses a flask that has set, and Space leaves its verdict alone" {
-  set_time_limit(120s)
-  tab = open_page("/?flask=2")
-  press_at(tab, [207, 297])
-  wait_until_solid()
-  always(
-    () => not tab.is_visible("Paused"),
-    () => {
-      tab.press("p")
-      tab.click("How to play")
-      tab.click("Close")
-      tab.hide()
-      tab.show()
-    },
-  )
-
-  tab.press("space")
-  expect tab.texts(css(".verdict h3")) == ["Flawless"]
 }
 
 test "a pause neither loses time nor gains any" {

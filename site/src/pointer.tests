@@ -1,4 +1,4 @@
-// What a finger does on the flask and on the main button.
+// What a finger and the mouse do on the flask and on the main button.
 import test_tabs { BrowserTab, css, wait }
 import ./helpers {
   open_page, phone, saved_slab, score, scroll_to, scrolled, seed_states, slab_of, the_flask,
