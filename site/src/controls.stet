@@ -4,29 +4,31 @@ import ./game
 import ./gem { Gem }
 import ./keys { press_by_key }
 import ./pointer
+import ./press
 
 pub view DropButton() {
   <button
     id="drop"
     class="primary main"
-    class.armed={game.is_armed}
-    aria-disabled={game.next_seed is none and not game.is_paused and not game.session.is_demo}
+    class.armed={press.would_drop}
+    aria-disabled={press.effect == :nothing}
     on.pointerdown={pointer.on_down(event)}
     on.click={pointer.on_click(event)}
     on.keydown={if event.key is " " | "Enter" { press_by_key(event) }}
     on.keyup.space.prevent={}
   >
-    if game.is_paused {
-      "Carry on"
-    } else if game.can_take_over {
-      "Take over"
-    } else if game.session.is_demo {
-      "My turn"
-    } else if game.next_seed is some(seed) {
-      <Gem seed={seed}/>
-      "Drop the {seed.mineral.name}"
-    } else {
-      "Crystallizing…"
+    match press.effect {
+      :carry_on => "Carry on"
+      :take_over => "Take over"
+      :start_over => "My turn"
+      :drop(seed) => {
+        <Gem seed={seed}/>
+        "Drop the {seed.mineral.name}"
+      }
+      :nothing => "Crystallizing…"
+
+      // The first screen has a button of its own.
+      :open_flask => {}
     }
   </button>
 }

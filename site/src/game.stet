@@ -26,10 +26,6 @@ pub var is_slow = false
 
 pub live next_seed = @session.round.next_seed()
 pub live is_over = @session.round.is_over()
-pub live can_take_over = @session.can_take_over() and not @is_paused and not @is_welcome
-
-// Whether a press would drop a seed.
-pub live is_armed = @next_seed is not none and not @is_paused and not @session.is_demo
 
 // How far the session has been brought, on the clock of frames and events.
 var stopwatch = Stopwatch()
@@ -133,7 +129,7 @@ pub fn take_back() {
   if @session.seed_to_take_back() is some(seed) { go_back(seed) }
 }
 
-fn take_over() {
+pub fn take_over() {
   @session.take_over()
   pause()
   double_click.ignore_second_half()
@@ -163,7 +159,7 @@ fn advance(seconds: F64) {
   offer_if_decided(had_seed)
 }
 
-fn drop_seed() {
+pub fn drop_seed() {
   had_seed = @next_seed is not none
   @session.press()
   offer_if_decided(had_seed)
@@ -174,21 +170,5 @@ fn drop_seed() {
 fn offer_if_decided(had_seed: Bool) {
   if had_seed and @next_seed is none and not @session.is_demo {
     cabinet.offer(@session.level, @session.slab(), @session.is_unaided())
-  }
-}
-
-// The game is first brought up to the moment of the press, so that it isn't rounded to a frame.
-// Taking over goes by what's shown instead, since catching up could drop another seed.
-pub fn press(time_stamp: F64) {
-  if @can_take_over { return take_over() }
-  catch_up(time_stamp)
-  if @is_welcome {
-    open_suggestion()
-  } else if @is_paused {
-    @is_paused = false
-  } else if @session.is_demo and not @is_over {
-    restart()
-  } else {
-    drop_seed()
   }
 }

@@ -2,6 +2,7 @@
 import widgets/shortcuts { Command }
 import ./game
 import ./help
+import ./press
 import ./screen
 import ./sounds
 
@@ -45,7 +46,7 @@ pub fn press_by_key(event: KeyEvent) {
   event.stop_propagation()
   if event.repeat { return }
   return_to_flask()
-  game.press(event.time_stamp)
+  press.perform(event.time_stamp)
 }
 
 // A key can end a pause from as far away as the cabinet. A pointer that ends one is on the game

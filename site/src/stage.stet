@@ -4,6 +4,7 @@ import ./game
 import ./paint/scene { paint_scene }
 import ./paint/tools { fresh_pen }
 import ./pointer
+import ./press
 
 // More pixels than this cost frames, and can't be told apart.
 const most_pixels = 1600
@@ -30,8 +31,8 @@ fn match_screen(canvas: HTMLCanvasElement) {
 pub view Stage() {
   <div id="flask" class="stage" role="presentation" on.click={pointer.on_click(event)}>
     <canvas
-      class.armed={game.is_armed}
-      class.pressable={game.next_seed is not none and not game.is_welcome}
+      class.armed={press.would_drop}
+      class.pressable={press.shows_hand}
       role="img"
       aria-label="The flask"
       on.pointerdown={pointer.on_down(event)}
