@@ -1,6 +1,7 @@
-// Seeds in the Flask. The rules are in rules/, the drawing is in paint/, and the state is in
-// game.stet.
+// Seeds in the Flask. The rules are in rules/, the drawing is in paint/, and the try that's being
+// played is in game.stet.
 import widgets/toasts
+import ./clock
 import ./double_click
 import ./game
 import ./help { Help }
@@ -18,7 +19,7 @@ with Speaker = BrowserSpeaker {}
 
 // Whichever control drops a seed, its handler brings the game up to date first, and doesn't leave
 // it at the last frame.
-claim before Session.press { game.catch_up returned _ }
+claim before Session.press { clock.catch_up returned _ }
 
 // The page takes the focus when a click gives it to nothing else. With nothing in focus, it would
 // only get a copy of each key's event, with a later time stamp.

@@ -1,5 +1,6 @@
 // The buttons that play the game.
 import icons { Icon }
+import ./clock
 import ./game
 import ./gem { Gem }
 import ./keys { press_by_key }
@@ -49,14 +50,14 @@ pub view Controls() {
     <Control
       icon={icons.pause}
       label="Pause"
-      aria-pressed={game.is_paused}
-      on.click={game.toggle_pause()}
+      aria-pressed={clock.is_paused}
+      on.click={clock.toggle_pause()}
     />
     <Control
       icon={icons.snail}
       label="Slow"
-      aria-pressed={game.is_slow}
-      on.click={game.toggle_slow()}
+      aria-pressed={clock.is_slow}
+      on.click={clock.toggle_slow()}
     />
     <Control
       icon={icons.lightbulb}

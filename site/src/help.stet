@@ -2,7 +2,7 @@
 import icons { Icon }
 import widgets/dialog
 import widgets/shortcuts
-import ./game
+import ./clock
 import ./gem { Gem }
 import ./keys
 import ./rules/seed { Mineral, Seed }
@@ -11,7 +11,7 @@ import ./screen
 var is_open = false
 
 pub fn show() {
-  game.pause()
+  clock.pause()
   @is_open = true
 }
 

@@ -1,5 +1,7 @@
 // The keyboard.
 import widgets/shortcuts { Command }
+import ./address
+import ./clock
 import ./game
 import ./help
 import ./press
@@ -33,10 +35,10 @@ pub fn on_key(event: KeyEvent) {
     _ if game.is_welcome => {}
     :take_back => game.take_back()
     :restart => game.restart()
-    :pause => game.toggle_pause()
-    :slow => game.toggle_slow()
+    :pause => clock.toggle_pause()
+    :slow => clock.toggle_slow()
     :hints => game.toggle_hints()
-    :next => game.go_on()
+    :next => address.open_next()
   }
 }
 
@@ -52,5 +54,5 @@ pub fn press_by_key(event: KeyEvent) {
 // A key can end a pause from as far away as the cabinet. A pointer that ends one is on the game
 // already, and the page mustn't move under it.
 fn return_to_flask() {
-  if game.is_paused { screen.show_flask() }
+  if clock.is_paused { screen.show_flask() }
 }

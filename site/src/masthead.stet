@@ -1,5 +1,7 @@
 // The bar along the top of the page.
 import icons { Icon }
+import ./address
+import ./clock
 import ./game
 import ./help
 import ./sounds
@@ -8,16 +10,16 @@ pub view Masthead() {
   <header class="masthead">
     <h1><a href="/">"Seeds in the Flask"</a></h1>
     <nav>
-      <button class="ghost" on.click={game.open_daily()}>
+      <button class="ghost" on.click={address.open_daily()}>
         <Icon name={icons.calendar}/><span>"Daily"</span>
       </button>
-      <button class="ghost" on.click={game.open_wild()}>
+      <button class="ghost" on.click={address.open_wild()}>
         <Icon name={icons.dices}/><span>"Wild"</span>
       </button>
       <button
         class="ghost"
         on.click={
-          game.pause()
+          clock.pause()
           game.reclaim_space_key(event)
           Window.scroll_to("cabinet")
         }

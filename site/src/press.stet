@@ -1,5 +1,7 @@
 // The game's one button. A press means the same whether it comes from a key, the mouse or a finger,
 // and on the flask or the main button.
+import ./address
+import ./clock
 import ./game
 import ./rules/seed { Seed }
 
@@ -16,7 +18,7 @@ pub live shows_hand = @effect != :open_flask and game.next_seed is not none
 
 fn work_out_effect() -> Effect {
   if game.is_welcome { return :open_flask }
-  if game.is_paused { return :carry_on }
+  if clock.is_paused { return :carry_on }
   if game.session.can_take_over() { return :take_over }
   if game.session.is_demo and not game.is_over { return :start_over }
   if game.next_seed is some(seed) { :drop(seed) } else { :nothing }
@@ -27,10 +29,10 @@ pub fn perform(time_stamp: F64) {
   if @effect == :take_over { return game.take_over() }
 
   // Anything else happens at the moment of the press, and isn't rounded to a frame.
-  game.catch_up(time_stamp)
+  clock.catch_up(time_stamp)
   match @effect {
-    :open_flask => game.open_suggestion()
-    :carry_on => game.toggle_pause()
+    :open_flask => address.open_suggestion()
+    :carry_on => clock.carry_on()
 
     // If catching up dropped a demonstration's first seed, the button still read "My turn".
     :start_over | :take_over => game.restart()

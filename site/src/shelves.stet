@@ -1,7 +1,9 @@
 // The cabinet's shelves, which show each flask's best slab and are the way to choose a flask.
 import browser
 import icons { Icon }
+import ./address
 import ./cabinet
+import ./clock
 import ./game
 import ./paint/slab { paint_slab }
 import ./paint/tools { fresh_pen }
@@ -42,7 +44,7 @@ view Tile(level: Level) {
   live best = cabinet.kept.best(level)
 
   <li class.flawless={cabinet.kept.is_flawless(level)}>
-    <button class="plain tile" on.click={game.open(level)}>
+    <button class="plain tile" on.click={address.open(level)}>
       if @best is some(slab) {
         <SlabPicture
           key={slab}
@@ -69,7 +71,7 @@ view LookCloser(level: Level, slab: Slab) {
     class="ghost icon look"
     aria-label="Look at {level.title()}"
     on.click={
-      game.pause()
+      clock.pause()
       game.reclaim_space_key(event)
       @is_open = true
     }

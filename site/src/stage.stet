@@ -1,5 +1,6 @@
 // The canvas that the game is played on.
 import browser
+import ./clock
 import ./game
 import ./paint/scene { paint_scene }
 import ./paint/tools { fresh_pen }
@@ -12,7 +13,7 @@ const most_pixels = 1600
 fn animate(canvas: HTMLCanvasElement) {
   loop {
     now = await Window.next_frame()
-    game.catch_up(now)
+    clock.catch_up(now)
     if canvas.get_bounding_client_rect().bottom < 0.0 { continue }
     match_screen(canvas)
     pen = fresh_pen(canvas) else return
@@ -38,7 +39,7 @@ pub view Stage() {
       on.pointerdown={pointer.on_down(event)}
       on.mount={await animate(element)}
     ></canvas>
-    if game.is_paused {
+    if clock.is_paused {
       <p class="banner">"Paused"</p>
     } else if game.session.is_demo and not game.is_welcome {
       <p class="banner">"One way to do it"</p>

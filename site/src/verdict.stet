@@ -1,5 +1,6 @@
 // What the panel says once the flask is solid.
 import icons { Icon }
+import ./address
 import ./cabinet
 import ./game
 import ./rules/grade { Grade }
@@ -66,7 +67,7 @@ pub view Verdict() {
         <Icon name={icons.rotate_ccw}/>
         if game.session.is_demo { "My turn" } else { "Try again" }
       </button>
-      <button class.primary={@is_won} on.click={game.go_on()}>
+      <button class.primary={@is_won} on.click={address.open_next()}>
         if game.session.level.next_lesson() is none { "A wild flask" } else { "Next flask" }
         <Icon name={icons.arrow_right}/>
       </button>

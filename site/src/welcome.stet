@@ -1,7 +1,7 @@
 // The first screen, which says what the game is while a demonstration plays beside it.
 import icons { Icon }
+import ./address
 import ./cabinet
-import ./game
 import ./gem { Gem }
 import ./rules/seed { Mineral, Seed }
 
@@ -17,10 +17,10 @@ pub view Welcome() {
       "A dropper wanders over the flask. Each press lets a seed fall, and its crystal spreads until it meets another."
     </p>
     <p>"Catch every fleck in a crystal of its own color, and keep the slab."</p>
-    if game.is_address_unknown {
+    if address.is_broken {
       <p class="unknown" role="alert">"That link doesn't lead to a flask."</p>
     }
-    <button id="play" class="primary main" on.click={game.open_suggestion()}>
+    <button id="play" class="primary main" on.click={address.open_suggestion()}>
       match @suggestion {
         some(:lesson(1)) => "Play"
         some(level) => "Carry on with {level.title()}"
