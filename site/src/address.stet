@@ -16,13 +16,17 @@ task follow_address {
   restart on @chosen_level
 
   game.load(@chosen_level)
+  if not game.is_welcome and router.arrival != :pushed { await undo_router_scroll() }
+}
 
-  // Next the router may scroll to a link's fragment, or to where the player last left this address.
-  // That suits the first screen, but a try has to start in view.
-  if game.is_welcome or router.arrival == :pushed { return }
+// After a link, a reload, Back or Forward, the router goes to the link's fragment, or to where the
+// player last left this address. That suits the first screen, but it undoes a try's start, which
+// has to have the flask in view and the focus on the main button. So the start is shown again.
+fn undo_router_scroll() {
+  // The router waits for the same drawing of the page, and the sleep lets it go first.
   await next_draw()
   await sleep(0s)
-  screen.show_start("drop")
+  screen.show_start(:drop_button)
 }
 
 // The flask that's open already starts over, and Back then still leads to the one before it.

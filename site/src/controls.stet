@@ -1,15 +1,17 @@
 // The buttons that play the game.
 import icons { Icon }
+import ./attention
 import ./clock
 import ./game
 import ./gem { Gem }
 import ./keys { press_by_key }
 import ./pointer
 import ./press
+import ./screen { Part }
 
 pub view DropButton() {
   <button
-    id="drop"
+    id={Part.drop_button.id}
     class="primary main"
     class.armed={press.would_drop}
     aria-disabled={press.effect == :nothing}
@@ -45,7 +47,7 @@ pub view TakeBack() {
 }
 
 pub view Controls() {
-  <div class="controls" role="presentation" on.click={game.reclaim_space_key(event)}>
+  <div class="controls" role="presentation" on.click={attention.reclaim_space_key(event)}>
     <Control icon={icons.rotate_ccw} label="Start over" on.click={game.restart()}/>
     <Control
       icon={icons.pause}

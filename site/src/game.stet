@@ -1,11 +1,10 @@
 // The try or the demonstration that's on the screen, and what the player can do to it.
 import ./address
+import ./attention
 import ./cabinet
 import ./clock
-import ./double_click
 import ./rules/level { Level }
 import ./rules/session { Session }
-import ./screen
 import ./showcase
 
 // This is none on the first screen.
@@ -30,17 +29,9 @@ pub fn load(level: Level?) {
   begin()
 }
 
-// The focus goes to the button that drops a seed, so that Space does that and nothing else.
 fn begin() {
   clock.restart()
-  double_click.ignore_second_half()
-  screen.show_start(if @is_welcome { "play" } else { "drop" })
-}
-
-// After a real click on some other button, Space should drop a seed and not click that again. The
-// focus moves at once and without scrolling, so a dialog that the click opens gives it back there.
-pub fn reclaim_space_key(click: PointerEvent) {
-  if click.click_count > 0 { screen.focus_now("drop") }
+  attention.follow(:start(if @is_welcome { :play_button } else { :drop_button }))
 }
 
 pub fn restart() {
@@ -56,13 +47,10 @@ pub fn demonstrate() {
 // The player didn't ask for this one, so it leaves the focus and the page where they are.
 pub fn repeat_showcase() { @session.restart(is_demo: true) }
 
-// The flask may be out of view, even for a pointer that's on the panel.
 pub fn go_back(seed: Size) {
   @session.go_back(seed)
   clock.pause()
-  if not screen.shows_flask() { double_click.ignore_second_half() }
-  screen.focus("drop")
-  screen.show_flask()
+  attention.follow(:going_back)
 }
 
 pub fn take_back() {
@@ -72,8 +60,7 @@ pub fn take_back() {
 pub fn take_over() {
   @session.take_over()
   clock.pause()
-  double_click.ignore_second_half()
-  screen.show_flask()
+  attention.follow(:taking_over)
 }
 
 pub fn toggle_hints() { @session.toggle_hints() }

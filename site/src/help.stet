@@ -18,7 +18,7 @@ pub fn show() {
 // The dialog gives the focus back to the button that opened it, where Space would open it again.
 fn close() {
   @is_open = false
-  screen.focus("drop")
+  screen.focus(:drop_button)
 }
 
 pub view Help() {

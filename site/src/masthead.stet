@@ -1,8 +1,8 @@
 // The bar along the top of the page.
 import icons { Icon }
 import ./address
+import ./attention
 import ./clock
-import ./game
 import ./help
 import ./sounds
 
@@ -20,7 +20,7 @@ pub view Masthead() {
         class="ghost"
         on.click={
           clock.pause()
-          game.reclaim_space_key(event)
+          attention.reclaim_space_key(event)
           Window.scroll_to("cabinet")
         }
       >
@@ -32,7 +32,7 @@ pub view Masthead() {
         aria-label={if sounds.is_on { "Turn sound off" } else { "Turn sound on" }}
         on.click={
           sounds.toggle()
-          game.reclaim_space_key(event)
+          attention.reclaim_space_key(event)
         }
       >
         <Icon name={if sounds.is_on { icons.volume_2 } else { icons.volume_x }}/>

@@ -2,9 +2,9 @@
 import browser
 import icons { Icon }
 import ./address
+import ./attention
 import ./cabinet
 import ./clock
-import ./game
 import ./paint/slab { paint_slab }
 import ./paint/tools { fresh_pen }
 import ./rules/collection { Slab }
@@ -72,7 +72,7 @@ view LookCloser(level: Level, slab: Slab) {
     aria-label="Look at {level.title()}"
     on.click={
       clock.pause()
-      game.reclaim_space_key(event)
+      attention.reclaim_space_key(event)
       @is_open = true
     }
   >

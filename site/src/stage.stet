@@ -6,6 +6,7 @@ import ./paint/scene { paint_scene }
 import ./paint/tools { fresh_pen }
 import ./pointer
 import ./press
+import ./screen { Part }
 
 // More pixels than this cost frames, and can't be told apart.
 const most_pixels = 1600
@@ -30,7 +31,7 @@ fn match_screen(canvas: HTMLCanvasElement) {
 }
 
 pub view Stage() {
-  <div id="flask" class="stage" role="presentation" on.click={pointer.on_click(event)}>
+  <div id={Part.flask.id} class="stage" role="presentation" on.click={pointer.on_click(event)}>
     <canvas
       class.armed={press.would_drop}
       class.pressable={press.shows_hand}

@@ -4,7 +4,7 @@ import ./address
 import ./cabinet
 import ./game
 import ./rules/grade { Grade }
-import ./screen
+import ./screen { Part }
 import ./sharing { CopyLink, SavePicture }
 
 live missed = game.session.puzzle.flecks.size - game.session.caught()
@@ -46,10 +46,10 @@ table aid_note(took_over: Bool, went_back: Bool, used_hints: Bool) -> Str {
 // The focus goes to the words and not to a button, so that a late press of Space can't skip them.
 pub view Verdict() {
   <div
-    id="verdict"
+    id={Part.verdict.id}
     class="verdict grade-{@earned.name}"
     tabindex="-1"
-    on.mount={screen.focus("verdict")}
+    on.mount={screen.focus(:verdict)}
     on.keydown.space={if event.target_is_self { event.prevent_default() }}
   >
     <h3>

@@ -4,6 +4,7 @@ import ./address
 import ./cabinet
 import ./gem { Gem }
 import ./rules/seed { Mineral, Seed }
+import ./screen { Part }
 
 pub view Welcome() {
   live suggestion = cabinet.kept.suggestion()
@@ -20,7 +21,7 @@ pub view Welcome() {
     if address.is_broken {
       <p class="unknown" role="alert">"That link doesn't lead to a flask."</p>
     }
-    <button id="play" class="primary main" on.click={address.open_suggestion()}>
+    <button id={Part.play_button.id} class="primary main" on.click={address.open_suggestion()}>
       match @suggestion {
         some(:lesson(1)) => "Play"
         some(level) => "Carry on with {level.title()}"
