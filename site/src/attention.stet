@@ -8,7 +8,7 @@ pub type Jump = start(Part) | going_back | taking_over
 
 pub fn follow(jump: Jump) {
   // Going back only puts something else under the pointer if it has to scroll.
-  if jump != :going_back or not screen.shows_flask() { double_click.ignore_second_half() }
+  if jump != :going_back or not screen.shows_flask() { double_click.note_page_changed() }
 
   match jump {
     :start(button) => screen.show_start(button)

@@ -36,9 +36,11 @@ pub view DropButton() {
   </button>
 }
 
+// Quick clicks on it take back one seed each, even if the first has scrolled the page a little.
 pub view TakeBack() {
   <Control
     id="take-back"
+    data-counts-every-press=""
     icon={icons.undo_2}
     label="Take back"
     disabled={not game.session.can_go_back()}
