@@ -1,9 +1,12 @@
 // The player's slabs, which are saved in the browser.
 import storage
-import ./rules/collection { Collection, Slab }
+import ./rules/collection { Collection }
 import ./rules/level { Level }
+import ./rules/merging { merged }
+import ./rules/salvage { read_cabinet }
+import ./rules/slab { Slab }
 
-live saved = storage.slot("cabinet", Collection {}, from_text: Collection.from_saved)
+live saved = storage.slot("cabinet", Collection {}, from_text: read_cabinet)
 
 pub live kept = @saved.value
 
@@ -19,7 +22,7 @@ pub fn is_stored(level: Level) -> Bool {
 
 fn read_stored() -> Collection {
   text = Storage.get(:local, "cabinet") else return Collection {}
-  Collection.from_saved(text) else Collection {}
+  read_cabinet(text) else Collection {}
 }
 
 fn change<R: Owned>(make_change: pure fn(edit Collection) -> R) -> R {
@@ -31,7 +34,7 @@ fn change<R: Owned>(make_change: pure fn(edit Collection) -> R) -> R {
 // After a failed save, the slot stops hearing other tabs, and its `change` won't save over what
 // they have stored. So until a save works, that's taken in here.
 fn retry<R: Owned>(make_change: pure fn(edit Collection) -> R) -> R {
-  var stored = read_stored(), all = @saved.value.merged(@stored_at_failure, stored)
+  var stored = read_stored(), all = merged(@saved.value, @stored_at_failure, stored)
   answer = make_change(edit all)
 
   // There may be room for this change, and none for the earlier ones.

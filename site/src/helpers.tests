@@ -1,7 +1,7 @@
 import json
 import test_tabs { BrowserTab, TestColor, TestFile, becomes_true, css, open_blank_tab, role, wait }
 import ./paint/tools { half_width }
-import ./rules/collection { Collection, Slab }
+import ./rules/collection { Collection }
 import ./rules/flask { Flask }
 import ./rules/lattice
 import ./rules/level { Level }
@@ -9,6 +9,7 @@ import ./rules/point { Point }
 import ./rules/puzzle { Fleck, count_caught }
 import ./rules/round { play }
 import ./rules/seed { Mineral }
+import ./rules/slab { Slab }
 
 pub fn the_flask() -> Text { role(:img, "The flask") }
 

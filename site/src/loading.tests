@@ -2,8 +2,7 @@
 import json
 import test_tabs { BrowserTab, css, wait }
 import ./helpers { open_page, seed_states, tiles, waste_the_flask }
-import ./rules/collection { Collection, Slab }
-import ./rules/pins { old_cabinet }
+import ./rules/pins { claiming, old_cabinet, old_collection }
 
 with test_tabs
 
@@ -26,18 +25,12 @@ test "a damaged cabinet doesn't stop the game" {
 
 // Opens a cabinet that has this text for the first lesson's slab, and a sound slab for the last.
 fn open_tampered(slab: Str) -> BrowserTab {
-  saved = json.decode<Collection>(old_cabinet).slabs.get("12") else panic("it was saved")
+  saved = old_collection().slabs["12"]
   tab = open_page("/?flask=1")
   tab.store(:local, "cabinet", `{"slabs":{"1":` + slab + `,"12":` + json.encode(saved) + `}}`)
   tab.reload()
   wait(500ms)
   tab
-}
-
-// This slab really caught 3 of 6.
-fn first_lesson_claiming(caught: Size) -> Text {
-  saved = json.decode<Collection>(old_cabinet).slabs.get("1") else panic("it was saved")
-  json.encode(Slab { ..saved, caught })
 }
 
 test "a stored 99 of 0 flecks isn't shown, can be beaten, and costs no other slab" {
@@ -50,7 +43,7 @@ test "a stored 99 of 0 flecks isn't shown, can be beaten, and costs no other sla
 
 test "a stored score that isn't its slab's is put right" {
   set_time_limit(120s)
-  tab = open_tampered(first_lesson_claiming(each(0, 6, 99)))
+  tab = open_tampered(json.encode(claiming(each(0, 6, 99))))
   expect tiles(tab)[0] == "Cloudy · 3 of 6 flecks" and tab.is_visible("0 of 12 flawless")
 }
 
@@ -58,7 +51,7 @@ test "a false score that has never been on the screen doesn't turn a new slab aw
   set_time_limit(120s)
   slabs = List.filled_by(
     80,
-    i => `"wild-` + "{i}" + `":` + first_lesson_claiming(if i == 0 { 6 } else { 3 }),
+    i => `"wild-` + "{i}" + `":` + json.encode(claiming(if i == 0 { 6 } else { 3 })),
   )
   tab = open_page("/?flask=wild-0")
   tab.store(:local, "cabinet", `{"slabs":{` + slabs.join(",") + "}}")
@@ -71,7 +64,7 @@ test "a false score that has never been on the screen doesn't turn a new slab aw
 
 test "a slab that can't be read costs no other, then or at the next save" {
   set_time_limit(120s)
-  damaged = first_lesson_claiming(3).replace("ruby", "opal")
+  damaged = json.encode(claiming(3)).replace("ruby", "opal")
   tab = open_tampered(damaged)
   expect tiles(tab)[0] == "Still liquid" and tiles(tab)[11] == "Cloudy · 3 of 21 flecks"
   waste_the_flask(tab)

@@ -3,8 +3,8 @@ import browser
 import icons { Icon }
 import widgets/toasts
 import ./paint/plate { plate }
-import ./rules/collection { Slab }
 import ./rules/level { Level }
+import ./rules/slab { Slab }
 
 fn save_picture(level: Level, slab: Slab) {
   if plate(level, slab) is some(canvas) and await canvas.blob("image/png") is some(png) {

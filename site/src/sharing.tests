@@ -1,5 +1,4 @@
 // Saved pictures and copied links. A picture is read back from the PNG that the page offers.
-import json
 import test_tabs { BrowserTab, TestColor, css }
 import ./helpers {
   download_picture, mineral_of, open_page, open_with_slabs, plain_spots, press_at, store_slabs,
@@ -7,14 +6,14 @@ import ./helpers {
 }
 import ./paint/tools { half_width }
 import ./png { Picture, read_png }
-import ./rules/collection { Collection, Slab }
 import ./rules/flask { Flask }
 import ./rules/lattice
 import ./rules/level { Level }
-import ./rules/pins { old_cabinet }
+import ./rules/pins { old_cabinet, old_collection }
 import ./rules/point { Point }
 import ./rules/puzzle { Fleck }
 import ./rules/round { play }
+import ./rules/slab { Slab }
 
 with test_tabs
 
@@ -72,7 +71,7 @@ test "a picture from the cabinet shows that slab, and not the flask that's being
   tab.store(:local, "cabinet", old_cabinet)
   tab.click("Look at Rose Window")
   picture = saved_picture(tab)
-  kept = json.decode<Collection>(old_cabinet).slabs["12"]
+  kept = old_collection().slabs["12"]
   expect_slab(picture, kept.regrown(), kept.flecks)
 }
 
@@ -88,7 +87,7 @@ fn caption_of(slug: Str, slab: Slab) -> List<List<(Int, Int)>> {
 // The words can't be read back, so this changes one thing at a time and sees which lines change.
 test "a picture's caption has the flask's title, the slab's score and the series, each centered" {
   set_time_limit(180s)
-  slabs = json.decode<Collection>(old_cabinet).slabs
+  slabs = old_collection().slabs
   first = caption_of("wild-6", slabs["wild-6"])
   for line in first {
     (left, right) = (line.map(dot => dot.0).min() else 0, line.map(dot => dot.0).max() else 0)

@@ -5,11 +5,11 @@ import ./address
 import ./attention
 import ./cabinet
 import ./clock
-import ./paint/slab { paint_slab }
+import ./paint/still { paint_slab }
 import ./paint/tools { fresh_pen }
-import ./rules/collection { Slab }
 import ./rules/level { Level, all_lessons, lesson_count }
 import ./rules/puzzle { count_caught }
+import ./rules/slab { Slab }
 import ./star { Star }
 import ./viewer { Viewer }
 

@@ -3,8 +3,8 @@ import icons { Icon }
 import widgets/dialog
 import widgets/toasts
 import ./cabinet
-import ./rules/collection { Slab }
 import ./rules/level { Level }
+import ./rules/slab { Slab }
 import ./sharing { CopyLink, SavePicture }
 import ./shelves { SlabPicture }
 import ./star { Star }

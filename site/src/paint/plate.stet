@@ -1,8 +1,8 @@
 // A slab as a picture to keep: on a dark ground, with a caption like a museum's.
 import browser
-import ../rules/collection { Slab }
 import ../rules/level { Level }
-import ./slab { paint_slab }
+import ../rules/slab { Slab }
+import ./still { paint_slab }
 import ./tools { Pen, fresh_pen }
 
 const width = 1800

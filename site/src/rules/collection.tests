@@ -1,37 +1,10 @@
-import ./pins { old_cabinet }
+import ./flask { Crystal }
+import ./lattice
+import ./pins { claiming, old_collection }
+import ./puzzle { Fleck }
 import ./seed { Seed }
-import ./session { Session }
-
-fn finished(level: Level, seconds_between_presses: F64) -> Session {
-  var session = Session(level)
-  while not session.round.is_over() {
-    session.advance(seconds_between_presses)
-    session.press()
-  }
-
-  session
-}
 
 fn scoring(caught: Size) -> Slab { Slab { crystals: [], flecks: [], caught } }
-
-test "a slab that's saved and grown again is the one that was played" {
-  session = finished(:lesson(each(1, 9, 12)), each(0.1, 1.3, 4.0))
-  slab = json.decode<Slab>(json.encode(session.slab()))
-  expect slab.regrown().arrivals == session.round.flask.arrivals
-  expect slab.caught == session.caught() and slab.flecks == session.puzzle.flecks
-}
-
-test "a slab with a seed outside the flask can't be read" {
-  seed = `"seed":{"mineral":"ruby","facing":0}`
-  slab = `{"crystals":[{SEED,"origin":CELL,"born":0}],"flecks":[],"caught":0}`.replace("SEED", seed)
-  expect json.try_decode<Slab>(slab.replace("CELL", "9940")) is not none
-  expect json.try_decode<Slab>(slab.replace("CELL", "0")) is none
-}
-
-test "a slab that was edited by hand still finishes growing" (crystals: List<Crystal>) {
-  inside = crystals.filter(crystal => lattice.is_inside(crystal.origin))
-  expect Slab { crystals: inside, flecks: [], caught: 0 }.regrown().is_solid() == (inside.size > 0)
-}
 
 test "the extras are the daily and wild flasks, latest first" {
   var collection = Collection {}
@@ -55,25 +28,6 @@ test "the suggestion is the first new lesson, then the first with a flaw, and th
   expect collection.suggestion() is none
 }
 
-fn old_collection() -> Collection { json.decode<Collection>(old_cabinet) }
-
-// The first lesson's old slab, which really caught 3 of 6.
-fn claiming(caught: Size) -> Slab { Slab { ..old_collection().slabs["1"], caught } }
-
-test "a sound cabinet is read as it was saved, in its order, and one that's no cabinet isn't read" {
-  expect Collection.from_saved(old_cabinet).map(it => json.encode(it))
-    == json.encode(old_collection())
-  expect Collection.from_saved("[]") is none
-}
-
-test "reading mends an impossible score and leaves out a blank slab, and keeps the others" {
-  var saved = old_collection()
-  saved.slabs["1"] = claiming(7)
-  saved.slabs["2"] = Slab { ..claiming(0), flecks: [] }
-  saved.slabs["3"] = Slab { ..claiming(6), crystals: [] }
-  expect Collection.from_saved(json.encode(saved)) == old_collection()
-}
-
 test "a new slab is weighed against what the kept one really caught" {
   var collection = Collection {}
   collection.keep("1", claiming(each(0, 3, 6, 99)))
@@ -95,30 +49,6 @@ test "a slab that the player asks for wins a tie, but not against one that reall
   collection.keep("1", claiming(99))
   collection.prefer("1", scoring(3))
   expect collection.slabs["1"] == scoring(3)
-}
-
-// The slab's text with another value in place of each field in turn, and in place of the whole.
-fn damaged_copies(slab: Slab, value: Str) -> List<Text> {
-  text = json.encode(slab)
-  var copies: List<Text> = [Text(value)]
-  for at, byte in text.bytes {
-    if byte == ':' {
-      copies.push(text[..=at] + value + `,"was":` + text[at + 1..])
-    }
-  }
-
-  copies
-}
-
-test "whatever one entry of a saved cabinet holds, the others are read as they were" {
-  set_time_limit(120s)
-  value = each("null", "true", "-1", "0", "99999", "1.5", "1e400", `"opal"`, "[]", "[0]", `{}`)
-  for damaged in damaged_copies(claiming(3), value) {
-    text = old_cabinet.replace(`"12":`, `"2":` + damaged + `,"12":`)
-    var cabinet = Collection.from_saved(text) else Collection {}
-    cabinet.discard("2")
-    expect json.encode(cabinet) == json.encode(old_collection())
-  }
 }
 
 test "whatever name an entry has, each of the extras is listed once and has a slab" (number: u8) {
@@ -193,24 +123,4 @@ test "Undo brings a star back whichever slab stays, and keeps one that was earne
   collection.restore("1", flawless(0), had_star)
   expect collection.slabs["1"] == flawless(1)
   expect collection.has_star(:lesson(1)) == (was_unaided or is_unaided)
-}
-
-fn with_stars(cabinet: Str, stars: Str) -> Text {
-  cabinet.replace(`{"slabs":`, `{"stars":` + stars + `,"slabs":`)
-}
-
-test "a damaged slab costs no star, not even its own flask's" {
-  text = with_stars(old_cabinet, `["1","12"]`).replace(`"born":78`, `"born":"?"`)
-  cabinet = Collection.from_saved(text) else Collection {}
-  expect cabinet.slabs.keys() == ["12", "wild-6"]
-  expect cabinet.has_star(:lesson(1)) and cabinet.has_star(:lesson(12))
-}
-
-test "a damaged star costs no slab, and no other star" {
-  value = each("null", "true", "1e400", "[0]", `{}`, `"12"`)
-  is_one_star = each(true, false)
-  stars = if is_one_star { `["12",` + value + "]" } else { Text(value) }
-  cabinet = Collection.from_saved(with_stars(old_cabinet, stars)) else Collection {}
-  expect cabinet.slabs == old_collection().slabs
-  expect cabinet.has_star(:lesson(12)) == is_one_star and cabinet.stars.size <= 1
 }

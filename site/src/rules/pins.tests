@@ -5,10 +5,10 @@
 import crc
 import json
 import ./collection { Collection }
-
 import ./lattice { cell_count }
 import ./level { Level }
 import ./point { Point }
+import ./slab { Slab }
 
 fn checksum(words: [Text]) -> u32 { crc.crc32(0, words.join(" ")) }
 
@@ -59,9 +59,14 @@ test "a run of wild flasks and a run of days are the ones that they were" {
 
 pub const old_cabinet: Str = embed "old_cabinet.json"
 
+pub fn old_collection() -> Collection { json.decode<Collection>(old_cabinet) }
+
+// The first lesson's old slab, which really caught 3 of 6, with this as its saved score.
+pub fn claiming(caught: Size) -> Slab { Slab { ..old_collection().slabs["1"], caught } }
+
 // The area of each crystal, and a checksum of where each cell is, whose it is and when it set.
 fn slab_grown_from_save(slug: Str) -> (Text, List<Int>, u32) {
-  slab = json.decode<Collection>(old_cabinet).slabs.get(slug) else panic("it was saved")
+  slab = old_collection().slabs.get(slug) else panic("it was saved")
   flask = slab.regrown()
   var areas = List.filled(slab.crystals.size, 0), cells = List<Text>()
   for cell in 0..cell_count {

@@ -1,10 +1,10 @@
 // A level as it's being played. This turns real time into a round's ticks.
-import ./collection { Slab }
 import ./flask { Flask, same_crystals_same_slab }
 import ./level { Level }
 import ./puzzle { Puzzle, catches_all, count_caught, rewards }
 import ./round { Drop, Round }
 import ./route { ticks_per_second }
+import ./slab { Slab }
 
 // Once the seeds are gone there's nothing to do but watch, so time runs faster.
 const hurry = 2.5
