@@ -1,4 +1,4 @@
-// The player's slabs, which are saved in the browser.
+// The player's slabs, which are saved in the browser. rules/collection.stet says which are kept.
 import storage
 import ./rules/collection { Collection }
 import ./rules/level { Level }
@@ -6,7 +6,9 @@ import ./rules/merging { merged }
 import ./rules/salvage { read_cabinet }
 import ./rules/slab { Slab }
 
-live saved = storage.slot("cabinet", Collection {}, from_text: read_cabinet)
+const storage_key = "cabinet"
+
+live saved = storage.slot(storage_key, Collection {}, from_text: read_cabinet)
 
 pub live kept = @saved.value
 
@@ -21,7 +23,7 @@ pub fn is_stored(level: Level) -> Bool {
 }
 
 fn read_stored() -> Collection {
-  text = Storage.get(:local, "cabinet") else return Collection {}
+  text = Storage.get(:local, storage_key) else return Collection {}
   read_cabinet(text) else Collection {}
 }
 
@@ -45,16 +47,16 @@ fn retry<R: Owned>(make_change: pure fn(edit Collection) -> R) -> R {
 }
 
 pub fn offer(level: Level, slab: Slab, is_unaided: Bool) {
-  change(it => it.offer(level.slug(), slab, is_unaided: is_unaided))
+  change(it => it.offer(level, slab, is_unaided: is_unaided))
 }
 
-pub fn prefer(level: Level, slab: Slab) { change(it => it.prefer(level.slug(), slab)) }
+pub fn prefer(level: Level, slab: Slab) { change(it => it.prefer(level, slab)) }
 
 // Returns whether the flask had a star.
-pub fn discard(level: Level) -> Bool { change(it => it.discard(level.slug())) }
+pub fn discard(level: Level) -> Bool { change(it => it.discard(level)) }
 
 pub fn restore(level: Level, slab: Slab, had_star: Bool) {
-  change(it => it.restore(level.slug(), slab, had_star))
+  change(it => it.restore(level, slab, had_star))
 }
 
-pub fn recount(level: Level) { change(it => it.recount(level.slug())) }
+pub fn recount(level: Level) { change(it => it.recount(level)) }

@@ -8,7 +8,8 @@ pub data Collection { slabs: Map<Text, Slab> = Map(), stars: Set<Text> = Set() }
 pub Collection is Json
 
 // Gives a kept slab the score that its crystals and flecks earn.
-pub fn Collection.recount(edit self, slug: Str) {
+pub fn Collection.recount(edit self, level: Level) {
+  spec slug = level.slug()
   claim if (old @slabs).get(slug) is some(was) and was.true_count() returns caught {
     @slabs.get(slug) == Slab { ..was, caught }
   }
@@ -17,11 +18,12 @@ pub fn Collection.recount(edit self, slug: Str) {
   claim every key: Text { key == slug or @slabs.get(key) == (old @slabs).get(key) }
   claim identical(@stars, old @stars)
 
-  if edit @slabs.get(slug) is some(slab) { slab.caught = slab.true_count() }
+  if edit @slabs.get(level.slug()) is some(slab) { slab.caught = slab.true_count() }
 }
 
 // A slab only replaces one that really caught fewer, whatever that one's saved score says.
-pub fn Collection.offer(edit self, slug: Str, slab: Slab, is_unaided: Bool = false) {
+pub fn Collection.offer(edit self, level: Level, slab: Slab, is_unaided: Bool = false) {
+  spec slug = level.slug()
   claim if (old @slabs).get(slug) is some(was) and was.true_count() returns caught {
     @slabs.get(slug) == (if caught >= slab.caught { Slab { ..was, caught } } else { slab })
   }
@@ -44,15 +46,14 @@ pub fn Collection.offer(edit self, slug: Str, slab: Slab, is_unaided: Bool = fal
     @stars.has(key) == ((old @stars).has(key) or (key == slug and earns_star))
   }
 
-  if is_unaided and slab.grade() == :flawless { @stars.add(slug) }
-  @recount(slug)
-  if @slabs.get(slug) is some(kept) and kept.caught >= slab.caught { return }
-  @slabs[slug] = slab
+  if is_unaided and slab.grade() == :flawless { @stars.add(level.slug()) }
+  @keep_better(level.slug(), slab, :kept_wins)
 }
 
 // A slab that the player asks for wins a tie, and is only turned away for one that really caught
 // more.
-pub fn Collection.prefer(edit self, slug: Str, slab: Slab) {
+pub fn Collection.prefer(edit self, level: Level, slab: Slab) {
+  spec slug = level.slug()
   claim if (old @slabs).get(slug) is some(was) and was.true_count() returns caught {
     @slabs.get(slug) == (if caught > slab.caught { Slab { ..was, caught } } else { slab })
   }
@@ -61,26 +62,20 @@ pub fn Collection.prefer(edit self, slug: Str, slab: Slab) {
   claim every key: Text { key == slug or @slabs.get(key) == (old @slabs).get(key) }
   claim identical(@stars, old @stars)
 
-  @recount(slug)
-  @keep(slug, slab)
-}
+  // Asking never costs the player a better slab, or the slab of another flask.
+  claim every key, was in old @slabs {
+    if was.true_count() returns caught {
+      @slabs.get(key) is some(now) and (now == was or now.caught >= caught)
+    }
+  }
 
-// A slab takes the place of one that caught no more flecks than it did.
-pub fn Collection.keep(edit self, slug: Str, take slab: Slab) {
-  spec is_outdone = (old @slabs).get(slug) is some(best) and best.caught > (old slab).caught
-  claim if is_outdone { identical(self, old self) } else { @slabs.get(slug) == old slab }
-
-  // Playing again never costs the player a better slab, or the slab of another level.
-  claim every key, was in old @slabs { @slabs.get(key) is some(now) and now.caught >= was.caught }
-  claim every key: Text { key == slug or @slabs.get(key) == (old @slabs).get(key) }
-  claim identical(@stars, old @stars)
-
-  if @slabs.get(slug) is some(best) and best.caught > slab.caught { return }
-  @slabs[slug] = slab
+  @keep_better(level.slug(), slab, :new_wins)
 }
 
 // Returns whether the flask had a star, for Undo to bring back.
-pub fn Collection.discard(edit self, slug: Str) -> ignorable Bool {
+pub fn Collection.discard(edit self, level: Level) -> ignorable Bool {
+  spec slug = level.slug()
+
   // That slab goes, and the others stay as they were, in the same order.
   claim not @slabs.has(slug)
   claim @slabs.entry_list() == (old @slabs).entry_list().filter(entry => entry.key != slug)
@@ -90,12 +85,14 @@ pub fn Collection.discard(edit self, slug: Str) -> ignorable Bool {
   claim result == (old @stars).has(slug)
   claim every key: Text { @stars.has(key) == ((old @stars).has(key) and key != slug) }
 
-  @slabs.retain((key, _) => key != slug)
-  @stars.swap_remove(slug)
+  name = level.slug()
+  @slabs.retain((key, _) => key != name)
+  @stars.swap_remove(name)
 }
 
 // Undoes the discarding of a slab. Any slab that's there now is the newer one, so it wins a tie.
-pub fn Collection.restore(edit self, slug: Str, slab: Slab, had_star: Bool) {
+pub fn Collection.restore(edit self, level: Level, slab: Slab, had_star: Bool) {
+  spec slug = level.slug()
   claim if (old @slabs).get(slug) is some(newer) and newer.true_count() returns caught {
     @slabs.get(slug) == (if caught >= slab.caught { Slab { ..newer, caught } } else { slab })
   }
@@ -108,8 +105,30 @@ pub fn Collection.restore(edit self, slug: Str, slab: Slab, had_star: Bool) {
     @stars.has(key) == ((old @stars).has(key) or (key == slug and had_star))
   }
 
-  @offer(slug, slab)
-  if had_star { @stars.add(slug) }
+  @keep_better(level.slug(), slab, :kept_wins)
+  if had_star { @stars.add(level.slug()) }
+}
+
+internal type Tie = kept_wins | new_wins
+
+// Every new slab gets into the cabinet by this. The kept one is counted again first, in case its
+// saved score is wrong. It takes a slug because a merge goes by what's saved, under any name.
+internal fn Collection.keep_better(edit self, slug: Str, slab: Slab, tie: Tie) {
+  claim if (old @slabs).get(slug) is some(was) and was.true_count() returns caught {
+    spec stays = caught > slab.caught or (caught == slab.caught and tie == :kept_wins)
+    @slabs.get(slug) == (if stays { Slab { ..was, caught } } else { slab })
+  }
+
+  claim if not (old @slabs).has(slug) { @slabs.get(slug) == slab }
+  claim every key: Text { key == slug or @slabs.get(key) == (old @slabs).get(key) }
+  claim identical(@stars, old @stars)
+
+  if edit @slabs.get(slug) is some(kept) {
+    kept.caught = kept.true_count()
+    if kept.caught > slab.caught or (kept.caught == slab.caught and tie == :kept_wins) { return }
+  }
+
+  @slabs[slug] = slab
 }
 
 pub fn Collection.best(self, level: Level) -> read Slab? { @slabs.get(level.slug()) }

@@ -40,7 +40,7 @@ pub fn merged(shown: Collection, before: Collection, stored: Collection) -> Coll
       }
     }
 
-    if before.slabs.get(slug) != slab { all.offer(slug, slab) }
+    if before.slabs.get(slug) != slab { all.keep_better(slug, slab, :kept_wins) }
   }
 
   all.stars = all.stars.union(shown.stars.difference(before.stars))

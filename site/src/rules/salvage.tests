@@ -32,7 +32,7 @@ test "whatever one entry of a saved cabinet holds, the others are read as they w
   for damaged in damaged_copies(claiming(3), value) {
     text = old_cabinet.replace(`"12":`, `"2":` + damaged + `,"12":`)
     var cabinet = read_cabinet(text) else Collection {}
-    cabinet.discard("2")
+    cabinet.discard(:lesson(2))
     expect json.encode(cabinet) == json.encode(old_collection())
   }
 }
