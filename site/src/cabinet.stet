@@ -28,21 +28,33 @@ fn read_stored() -> Collection {
 }
 
 fn change<R: Owned>(make_change: pure fn(edit Collection) -> R) -> R {
-  answer = if @saved.has_failed { retry(make_change) } else { @saved.change(make_change) }
+  answer = if @saved.has_failed {
+    change_after_failure(make_change)
+  } else {
+    @saved.change(make_change)
+  }
+
   if @saved.has_failed { @stored_at_failure = read_stored() }
   answer
 }
 
 // After a failed save, the slot stops hearing other tabs, and its `change` won't save over what
-// they have stored. So until a save works, that's taken in here.
-fn retry<R: Owned>(make_change: pure fn(edit Collection) -> R) -> R {
-  var stored = read_stored(), all = merged(@saved.value, @stored_at_failure, stored)
-  answer = make_change(edit all)
+// they have stored. So until a save works, that's read here, and the slot is set outright.
+//
+// There may be room for this change and none for the unsaved ones, so there are two cabinets to
+// try. A `set` that fails leaves storage as it was, but the slot still shows its value.
+fn change_after_failure<R: Owned>(make_change: pure fn(edit Collection) -> R) -> R {
+  var without_unsaved = read_stored()
+  var with_unsaved = merged(@saved.value, @stored_at_failure, without_unsaved)
 
-  // There may be room for this change, and none for the earlier ones.
-  _ = make_change(edit stored)
-  @saved.set(stored)
-  @saved.set(all)
+  // This one is a fallback, which stays in storage if the next doesn't fit.
+  _ = make_change(edit without_unsaved)
+  @saved.set(without_unsaved)
+
+  // This one has to come last, since the last is what the page shows, what `has_failed` is about,
+  // and what's left in storage if both fit.
+  answer = make_change(edit with_unsaved)
+  @saved.set(with_unsaved)
   answer
 }
 
