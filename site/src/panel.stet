@@ -2,7 +2,6 @@
 import ./controls { Controls, DropButton, TakeBack }
 import ./game
 import ./gem { Gem }
-import ./rules/seed { Seed }
 import ./verdict { Verdict }
 
 pub view Panel() {
@@ -80,7 +79,7 @@ view Flecks() {
     </p>
     <div class="pips" aria-hidden="true">
       for i, (mineral, fate) in @fates key i {
-        <span class="fleck-{fate.name}"><Gem seed={Seed { mineral, facing: 5 }}/></span>
+        <span class="fleck-{fate.name}"><Gem seed={mineral.emblem()}/></span>
       }
     </div>
   </div>

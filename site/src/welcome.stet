@@ -3,7 +3,7 @@ import icons { Icon }
 import ./address
 import ./cabinet
 import ./gem { Gem }
-import ./rules/seed { Mineral, Seed }
+import ./rules/seed { Mineral }
 import ./screen { Part }
 
 pub view Welcome() {
@@ -11,7 +11,7 @@ pub view Welcome() {
 
   <section class="welcome">
     <div class="gems">
-      for mineral in Mineral.all { <Gem seed={Seed { mineral, facing: 5 }}/> }
+      for mineral in Mineral.all { <Gem seed={mineral.emblem()}/> }
     </div>
     <h2>"One speck, and it all turns to crystal."</h2>
     <p>

@@ -5,7 +5,7 @@ import ../rules/flask { Flask }
 import ../rules/lattice
 import ../rules/point { Point }
 import ../rules/puzzle { Fleck }
-import ../rules/seed { Mineral, Seed }
+import ../rules/seed { Mineral }
 import ./tools { Pen, circle, fill, glow, ink, polygon, shape, stroke, tint, white }
 
 // `seconds` makes them twinkle.
@@ -44,7 +44,7 @@ fn paint_lost(pen: Pen, mineral: Mineral, center: Point) {
 }
 
 fn gem_at(mineral: Mineral, center: Point, ticks: F64) -> Path2D {
-  polygon(shape(Seed { mineral, facing: 5 }, center, ticks))
+  polygon(shape(mineral.emblem(), center, ticks))
 }
 
 // A star with four points, rotated by a fraction of a turn.

@@ -1,5 +1,5 @@
-// The flasks that there are to play: twelve numbered ones, one for each day, and any number of
-// wild ones. A level's name is enough to make its puzzle again, so it can be shared as a link.
+// The flasks that there are to play: twelve numbered ones, one for each day, and 100,000 wild ones.
+// A level's name is enough to make its puzzle again, so it can be shared as a link.
 import random
 import time { Date }
 import ./designer { Recipe }
@@ -183,6 +183,9 @@ pub fn Level.advice(self) -> Text {
     :wild(_) => "Mixed at random. Its link gives a friend the same one."
   }
 }
+
+// The first lesson's advice sends a new player to the rings, so they have to be showing.
+pub fn Level.starts_with_hints(self) -> Bool { self == :lesson(1) }
 
 pub fn Level.next_lesson(self) -> Level? {
   :lesson(number) = self else return none

@@ -29,6 +29,11 @@ table paces(mineral: Mineral) -> [Pace; 6] {
 pub data Seed { mineral: Mineral, facing: Direction = 0 }
 pub Seed is Json
 
+// A fleck or an icon stands for a mineral and not for one seed, so they all face the same way.
+const up_and_right: Direction = 5
+
+pub fn Mineral.emblem(self) -> Seed { Seed { mineral: self, facing: up_and_right } }
+
 pub fn Seed.pace(self, direction: Direction) -> Pace {
   paces(@mineral)[lattice.turned(direction, -@facing)]
 }

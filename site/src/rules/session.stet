@@ -78,7 +78,7 @@ pub fn Session.new(level: Level) -> Session {
   claim result.round.clock == 0 and result.round.drops.is_empty()
 
   puzzle = level.puzzle()
-  Session { level, round: Round(puzzle.setup), puzzle, shows_hints: level == :lesson(1) }
+  Session { level, round: Round(puzzle.setup), puzzle, shows_hints: level.starts_with_hints() }
 }
 
 pub fn Session.restart(edit self, is_demo: Bool = false) {
@@ -94,6 +94,12 @@ pub fn Session.restart(edit self, is_demo: Bool = false) {
   @aid = Aid {}
   @fraction = 0.0
   @ended_at = none
+}
+
+// What `ended_at` should be after any change to the round. The dropper's clock runs on once the
+// flask is solid, so a tick that's been noted stands.
+fn end_of(round: Round, noted: Int?) -> Int? {
+  if round.is_over() { noted else round.clock } else { none }
 }
 
 // Moves the crosses of this seed and the later ones to where they fell.
@@ -158,7 +164,7 @@ pub fn Session.go_back(edit self, seed: Size) {
   @round = @round.back_to(seed)
   if seed == 0 { @aid = Aid {} } else { @aid.went_back = true }
   @fraction = 0.0
-  @ended_at = if @round.is_over() { @round.clock } else { none }
+  @ended_at = end_of(@round, @ended_at)
 }
 
 pub fn Session.can_take_over(self) -> Bool {
@@ -207,7 +213,7 @@ pub fn Session.press(edit self) {
   @round.press()
   if @shows_hints { @aid.saw_hints = true }
   if @aid.saw_hints { @aid.used_hints = true }
-  if @ended_at is none and @round.is_over() { @ended_at = @round.clock }
+  @ended_at = end_of(@round, @ended_at)
 }
 
 pub fn Session.toggle_hints(edit self) {
@@ -252,7 +258,7 @@ pub fn Session.advance(edit self, seconds: F64) {
     @fraction -= 1.0
     @round.tick()
     if @is_demo and @puzzle.solution.has(@round.clock) { @round.press() }
-    if @ended_at is none and @round.is_over() { @ended_at = @round.clock }
+    @ended_at = end_of(@round, @ended_at)
   }
 }
 

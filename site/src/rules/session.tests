@@ -250,8 +250,8 @@ type Step =
 // What a try has been through, and whether Hints was on just afterward.
 data Event { step: Step, has_hints: Bool }
 
-// The ticket's words: Hints was on at some time from the try's first press to its last. A try
-// that's taken over has had its first press by then.
+// Whether Hints was on at some time from the try's first press to its last. A try that's taken over
+// has had its first press by then.
 fn had_hints(events: [Event]) -> Bool {
   first = events.find_where(event => event.step is :press | :take_over) else return false
   last = events.find_last_where(event => event.step == :press) else return false
