@@ -50,14 +50,26 @@ button.ghost[aria-pressed="true"] { background-color: #1d2b4b; }
 dialog { border: 1px solid var(--line); background: #0e1730; }
 dialog .close { position: absolute; top: 0.75rem; right: 0.75rem; }
 
-/* On an upright screen the panel goes above and below the flask. */
+/* The layout is for a laptop, and changes on these screens. Each @media rule that's about a screen's
+   shape, here or in src/, begins with the name of the one that it's for.
+
+   Upright             taller than it's wide, or up to 34rem wide
+   Narrow              up to 42rem wide
+   Small laptop        up to 44rem high, where the panel has to be tighter
+   Short window        up to 40rem high, where the panel can still be taller than the flask
+   Short phone         up to 36rem high and 34rem wide
+   Phone on its side   up to 32rem high
+
+   A rule for one height holds at all the lower ones too. */
+
+/* Upright: the panel goes above and below the flask. */
 @media (max-aspect-ratio: 1/1), (max-width: 34rem) {
   :root { --masthead: 3.25rem; --main-height: 3.1rem; }
   .bench { grid-template-columns: minmax(0, max(100dvh - 22.5rem, var(--least-flask))); gap: 0.5rem; padding: 0 0.75rem 1rem; }
   .page { background-position: center top; }
 }
 
-/* A phone on its side. */
+/* Phone on its side: the masthead and the main button are lower, and the game starts at the top. */
 @media (max-height: 32rem) and (min-aspect-ratio: 1/1) {
   :root { --masthead: 2.75rem; --main-height: 2.75rem; }
   .bench { align-items: start; }

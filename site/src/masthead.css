@@ -15,7 +15,7 @@ h1 a { color: inherit; text-decoration: none; }
 nav { display: flex; gap: 0.15rem; }
 nav button { color: var(--soft); font-weight: 400; }
 
-/* On a phone the buttons show only their icons, and keep their words for screen readers. */
+/* Narrow: the buttons show only their icons, and keep their words for screen readers. */
 @media (max-width: 42rem) {
   .masthead { padding: 0 0.4rem 0 0.75rem; }
   h1 { font-size: 1.05rem; }

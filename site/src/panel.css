@@ -67,12 +67,13 @@ h2 { margin: 0.15rem 0 0.4rem; font: 400 2.4rem/1.1 var(--font-heading); }
   margin-bottom: -4rem;
 }
 
+/* Small laptop: the panel closes up, to fit beside the flask. */
 @media (max-height: 44rem) {
   .panel { gap: 0.9rem; }
   h2 { font-size: 1.9rem; }
 }
 
-/* Where there's little room, the seeds and the score share a row. */
+/* Upright, or phone on its side: the seeds and the score share a row. */
 @media (max-aspect-ratio: 1/1), (max-width: 34rem), (max-height: 32rem) {
   .panel { gap: 0.5rem; }
   h2 { margin: 0; font-size: 1.6rem; }
@@ -86,6 +87,7 @@ h2 { margin: 0.15rem 0 0.4rem; font: 400 2.4rem/1.1 var(--font-heading); }
   .actions { gap: 0.5rem; }
 }
 
+/* Upright: the title goes above the flask, and the verdict needs more lines below it. */
 @media (max-aspect-ratio: 1/1), (max-width: 34rem) {
   .panel { display: contents; }
   hgroup { order: -1; text-align: center; }

@@ -36,7 +36,7 @@ canvas.armed { touch-action: none; }
   pointer-events: none;
 }
 
-/* Here the panel can be taller than the window, and a flask that was centered on it would be cut off. */
+/* Short window: a flask that was centered on the panel would be cut off at the bottom. */
 @media (max-height: 40rem) {
   .stage { align-self: start; }
 }

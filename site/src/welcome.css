@@ -8,6 +8,7 @@ p { margin: 0; color: var(--soft); font-size: 1.05rem; }
 button { margin-top: 0.6rem; }
 small { color: var(--soft); text-align: center; }
 
+/* Upright, or phone on its side: the words shrink, and the row of gems goes. */
 @media (max-aspect-ratio: 1/1), (max-width: 34rem), (max-height: 32rem) {
   .welcome { gap: 0.6rem; padding: 0 0.5rem; text-align: center; }
   .gems { display: none; }
@@ -15,7 +16,7 @@ small { color: var(--soft); text-align: center; }
   p { font-size: 0.95rem; }
 }
 
-/* This lets Play fit under the flask on a short phone. */
+/* Short phone: this lets Play fit under the flask. */
 @media (max-height: 36rem) and (max-width: 34rem) {
   .welcome { gap: 0.4rem; }
   button { margin-top: 0; }
