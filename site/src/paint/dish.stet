@@ -3,7 +3,7 @@ import browser
 import math { tau }
 import ../rules/lattice
 import ../rules/point { Point }
-import ./tools { Pen, circle, fill, glow, ink, stroke, white }
+import ./tools { Pen, circle, glow, ink, stroke, white }
 
 // The glass overlaps the last ring of cells, whose edge is ragged.
 pub const radius = F64(lattice.radius) - 1.0

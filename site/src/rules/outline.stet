@@ -1,6 +1,6 @@
 // Traces the edge of each crystal, for drawing. An outline passes between the crystal's cells and
 // all the others, at the place that the front has really got to, so a face comes out straight.
-import ./flask { Arrival, Flask }
+import ./flask { Flask }
 import ./lattice { Cell, Direction, neighbor, turned }
 import ./point { Point }
 

@@ -1,5 +1,5 @@
 // One try at a flask. The player's only move is to press, so a try is just a list of ticks.
-import ./flask { Crystal, Flask, longest_growth }
+import ./flask { Flask, longest_growth }
 import ./lattice { Cell }
 import ./route { Route }
 import ./seed { Seed }

@@ -1,7 +1,7 @@
 // A level as it's being played. This turns real time into a round's ticks.
 import ./flask { Flask, same_crystals_same_slab }
 import ./level { Level }
-import ./puzzle { Puzzle, catches_all, count_caught, rewards }
+import ./puzzle { Puzzle, count_caught }
 import ./round { Drop, Round }
 import ./route { ticks_per_second }
 import ./slab { Slab }
